@@ -1,0 +1,14 @@
+# Notes
+
+## Open questions
+- The spec asks for the heaviest set, of any size. A planner who needs every site connected, or every shift filled, wants the heaviest of the *largest* sets. That's taken to be the caller's job, by adding a bonus to every weight.
+- The spec doesn't say what happens when a custom rule isn't a matroid. The call fails if it notices, and otherwise returns a set that both rules allow, which may not be the heaviest.
+
+## Rules that must always hold
+1. The set that I get obeys both of my rules, even if one of them isn't a matroid.
+2. If both rules are matroids, I always get a set, and no set that obeys both is heavier.
+3. The certificate's two parts add up to each item's weight, and my set is best under each rule alone for that rule's part.
+4. If both rules are matroids, the checker never confirms a set that can be beaten, whoever wrote the certificate.
+5. A quota is never exceeded, an acyclic rule never lets a cycle through, and neither refuses anything else.
+6. Any integer weights work. Nothing overflows.
+7. My rule is tested a polynomial number of times, whatever the weights and even if it isn't a matroid, so hundreds of items are practical.
