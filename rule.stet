@@ -1,11 +1,12 @@
 // A rule says which sets of items are allowed. Items are numbered from 0, and a set is a list of
 // those numbers, in any order and with none repeated.
 
+import ./forest { Forest }
 import ./quotas { Quota, Quotas }
 
 pub type Rule { kind: Kind }
 
-type Kind = quotas(Quotas)
+type Kind = quotas(Quotas) | acyclic(Forest)
 
 // Item i belongs to `groups[i]`, and a set may have at most `quota(group)` items from each group.
 // `quota` is called once for each group.
@@ -13,9 +14,17 @@ pub fn Rule.quotas<Group: Key + Copy>(groups: [Group], quota: fn(Group) -> Quota
   Rule { kind: :quotas(Quotas.new(groups, quota)) }
 }
 
+// Item i is a link between the two nodes of `links[i]`, and a set may not contain a cycle. Links
+// have no direction. Two links between the same nodes are a cycle, and so is one from a node to
+// itself.
+pub fn Rule.acyclic<Node: Key + Copy>(links: [(Node, Node)]) -> Rule {
+  Rule { kind: :acyclic(Forest.new(links)) }
+}
+
 // Says whether a set obeys the rule. Its items have to be ones that the rule was made for.
 pub fn Rule.allows(self, items: [Int]) -> Bool {
   match @kind {
     :quotas(quotas) => quotas.allows(items)
+    :acyclic(forest) => forest.allows(items)
   }
 }

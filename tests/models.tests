@@ -10,3 +10,17 @@ pub fn subsets(item_count: Int) -> List<List<Int>> {
 pub fn is_within_quotas(groups: [Int], quotas: [Int], set: [Int]) -> Bool {
   set.all(item => set.count(other => groups[other] == groups[item]) <= quotas[groups[item]])
 }
+
+// Removes links that have a loose end for as long as there are any. Only cycles survive that.
+pub fn is_acyclic(links: [(Int, Int)], set: [Int]) -> Bool {
+  var left = set.map(item => links[item])
+  while left.find_where(((a, b)) => degree(left, a) == 1 or degree(left, b) == 1) is some(at) {
+    _ = left.remove(at)
+  }
+
+  left.is_empty()
+}
+
+fn degree(links: [(Int, Int)], node: Int) -> Int {
+  links.count(link => link.0 == node) + links.count(link => link.1 == node)
+}

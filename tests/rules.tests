@@ -1,5 +1,5 @@
 import matroid { Rule }
-import ./models { is_within_quotas, subsets }
+import ./models { is_acyclic, is_within_quotas, subsets }
 
 // With few values to choose from, generated items often share one.
 type Few = Int where 0 <= it <= 3
@@ -19,5 +19,22 @@ test "quotas allow just the sets that are within them" (drawn: List<Few>, quotas
   rule = Rule.quotas(groups, group => quotas[group])
   for set in subsets(groups.size) {
     expect rule.allows(set) == is_within_quotas(groups, quotas, set)
+  }
+}
+
+test "a triangle, a doubled link and a link to itself are cycles" {
+  rule = Rule.acyclic([("a", "b"), ("b", "c"), ("a", "c"), ("b", "a"), ("d", "d")])
+  expect rule.allows([]) and rule.allows([0, 1]) and rule.allows([3, 2])
+  expect not rule.allows([0, 1, 2]) and not rule.allows([0, 3]) and not rule.allows([4])
+}
+
+type Node = Int where 0 <= it <= 5
+
+test "an acyclic rule allows just the sets that have no cycle" (drawn: List<(Node, Node)>) {
+  links: List<(Int, Int)> = drawn.first_items(7).map(((a, b)) => (Int(a), Int(b)))
+  rule = Rule.acyclic(links)
+  for set in subsets(links.size) {
+    expect rule.allows(set) == is_acyclic(links, set)
+    expect rule.allows(set.reversed()) == is_acyclic(links, set)
   }
 }
