@@ -6,7 +6,7 @@ import ./quotas { Quota, Quotas }
 
 pub type Rule { kind: Kind }
 
-type Kind = quotas(Quotas) | acyclic(Forest)
+type Kind = quotas(Quotas) | acyclic(Forest) | custom(fn([Int]) -> Bool)
 
 // Item i belongs to `groups[i]`, and a set may have at most `quota(group)` items from each group.
 // `quota` is called once for each group.
@@ -21,10 +21,21 @@ pub fn Rule.acyclic<Node: Key + Copy>(links: [(Node, Node)]) -> Rule {
   Rule { kind: :acyclic(Forest.new(links)) }
 }
 
+// Your own rule. `allows` is a named function, or a call such as `fits(_, jobs)`. It's given the
+// numbers of some items, in any order and with none repeated.
+//
+// The rule has to be a matroid, which this package can't establish. That means three things:
+// - The empty set is allowed.
+// - An allowed set is still allowed if you take items out of it.
+// - If two sets are allowed and one has more items, the smaller can always take one more item from
+//   the larger, and still be allowed.
+pub fn Rule.custom(take allows: fn([Int]) -> Bool) -> Rule { Rule { kind: :custom(allows) } }
+
 // Says whether a set obeys the rule. Its items have to be ones that the rule was made for.
 pub fn Rule.allows(self, items: [Int]) -> Bool {
   match @kind {
     :quotas(quotas) => quotas.allows(items)
     :acyclic(forest) => forest.allows(items)
+    :custom(allows) => allows(items)
   }
 }

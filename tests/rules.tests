@@ -38,3 +38,17 @@ test "an acyclic rule allows just the sets that have no cycle" (drawn: List<(Nod
     expect rule.allows(set.reversed()) == is_acyclic(links, set)
   }
 }
+
+fn is_at_most(items: [Int], limit: Int) -> Bool { items.size <= limit }
+
+fn is_small_and_obeys(items: [Int], rule: Rule) -> Bool { items.size <= 2 and rule.allows(items) }
+
+test "a custom rule asks its function" {
+  rule = Rule.custom(is_at_most(_, 2))
+  expect rule.allows([5, 9]) and not rule.allows([5, 9, 1])
+}
+
+test "a custom rule can build on a ready-made one" {
+  rule = Rule.custom(is_small_and_obeys(_, Rule.quotas(["a", "a", "b", "c"], _ => 1)))
+  expect rule.allows([0, 2]) and not rule.allows([0, 1]) and not rule.allows([0, 2, 3])
+}
