@@ -8,6 +8,19 @@ pub type Rule { kind: Kind }
 
 type Kind = quotas(Quotas) | acyclic(Forest) | custom(fn([Int]) -> Bool)
 
+// Names one of a problem's two rules.
+pub type Side = first | second
+
+// A ready-made rule was made for more or fewer items than there are weights.
+pub data WrongItemCount { side: Side, item_count: Int, weight_count: Int }
+
+WrongItemCount is Shown {
+  fn text(self) -> Text {
+    items = @item_count.with_noun("item", "items")
+    "the {@side.name} rule describes {items}, but the weights describe {@weight_count}"
+  }
+}
+
 // Item i belongs to `groups[i]`, and a set may have at most `quota(group)` items from each group.
 // `quota` is called once for each group.
 pub fn Rule.quotas<Group: Key + Copy>(groups: [Group], quota: fn(Group) -> Quota) -> Rule {
@@ -37,5 +50,20 @@ pub fn Rule.allows(self, items: [Int]) -> Bool {
     :quotas(quotas) => quotas.allows(items)
     :acyclic(forest) => forest.allows(items)
     :custom(allows) => allows(items)
+  }
+}
+
+// A custom rule has no count, since it's asked about whatever items there are.
+fn Rule.item_count(self) -> Size? {
+  match @kind {
+    :quotas(quotas) => quotas.item_count()
+    :acyclic(forest) => forest.item_count()
+    :custom(_) => none
+  }
+}
+
+internal fn Rule.check_item_count(self, side: Side, weight_count: Int) fails WrongItemCount {
+  if @item_count() is some(item_count) and item_count != weight_count {
+    fail WrongItemCount { side, item_count, weight_count }
   }
 }

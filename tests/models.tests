@@ -24,3 +24,19 @@ pub fn is_acyclic(links: [(Int, Int)], set: [Int]) -> Bool {
 fn degree(links: [(Int, Int)], node: Int) -> Int {
   links.count(link => link.0 == node) + links.count(link => link.1 == node)
 }
+
+pub fn weight_of(weights: [Int], set: [Int]) -> i128 {
+  var total: i128 = 0
+  for item in set { total += weights[item] }
+  total
+}
+
+// The weight of the heaviest allowed set, found by trying every subset.
+pub fn best_weight(weights: [Int], allows: fn([Int]) -> Bool) -> i128 {
+  var best: i128 = 0
+  for set in subsets(weights.size) {
+    if allows(set) { best = max(best, weight_of(weights, set)) }
+  }
+
+  best
+}
