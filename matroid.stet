@@ -4,8 +4,10 @@
 pub module
 
 import ./checker
+import ./paths
 import ./quotas
 import ./rule
+import ./search
 
 pub type Rule = rule.Rule
 pub type Quota = quotas.Quota
@@ -13,6 +15,28 @@ pub type Side = rule.Side
 pub type Solution = checker.Solution
 pub type Flaw = checker.Flaw
 pub type WrongItemCount = rule.WrongItemCount
+pub type NotAMatroid = paths.NotAMatroid
+
+// Returns the heaviest set that obeys both rules, with its items in ascending order. Of the sets
+// that tie, it's one with the fewest items, so an item whose weight isn't positive is never chosen.
+//
+// If a custom rule isn't a matroid, the call either fails with NotAMatroid, or returns a set that
+// obeys both rules but may not be the heaviest.
+pub fn heaviest(weights: [Int], first: Rule, second: Rule) -> Solution
+    fails WrongItemCount | NotAMatroid {
+  first.check_item_count(:first, weights.size)
+  second.check_item_count(:second, weights.size)
+  solution = search.propose(weights, first, second)
+  check(weights, first, second, solution) catch Flaw(flaw) {
+    if flaw is :not_allowed(_) | :not_best(_) and (first.is_custom() or second.is_custom()) {
+      fail NotAMatroid {}
+    }
+
+    panic("the search's own solution was refused: {flaw}")
+  }
+
+  solution
+}
 
 // Confirms a solution, whoever made it, or fails with its first flaw. If both rules are matroids,
 // no set that obeys them is heavier than one that's confirmed. For n items, each rule is tested at

@@ -1,0 +1,40 @@
+// Grows the chosen set by one item at a time, along the path of swaps that gains the most. The set
+// is then always the heaviest of its size, and the gains never rise, so the search can stop as soon
+// as no path gains anything.
+
+import ./checker { Solution, total_weight }
+import ./fit
+import ./paths { Candidate, NotAMatroid, Paths }
+import ./rule { Rule }
+
+// The caller has to check the result, since it means nothing unless both rules are matroids.
+pub fn propose(weights: [Int], first: Rule, second: Rule) -> Solution fails NotAMatroid {
+  var is_chosen = List.filled(weights.size, false)
+  loop {
+    chosen = items_where(weights.size, item => is_chosen[item])
+    candidates = items_where(weights.size, item => weights[item] > 0 and not is_chosen[item])
+      .map(item => Candidate {
+        item,
+        first: fit.find(first, chosen, item),
+        second: fit.find(second, chosen, item),
+      })
+
+    paths = Paths.search(weights, candidates)
+    path = paths.best(weights, candidates) else return solution(weights, chosen, paths)
+
+    // A path that drops as many items as it adds would gain without growing the set. Refusing it
+    // keeps the number of rounds within the number of items, whatever the rules say.
+    if path.size % 2 == 0 { fail NotAMatroid {} }
+    for item in path { is_chosen[item] = not is_chosen[item] }
+  }
+}
+
+fn items_where(item_count: Size, matches: fn(Int) -> Bool) -> List<Int> {
+  List.filled_by(item_count, item => item).filter(matches)
+}
+
+fn solution(weights: [Int], chosen: [Int], paths: Paths) -> Solution {
+  first_weights = paths.first_weights()
+  second_weights = List.filled_by(weights.size, item => weights[item] - first_weights[item])
+  Solution { items: chosen, weight: total_weight(weights, chosen), first_weights, second_weights }
+}
