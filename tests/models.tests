@@ -40,3 +40,19 @@ pub fn best_weight(weights: [Int], allows: fn([Int]) -> Bool) -> i128 {
 
   best
 }
+
+// Treats each number as a vector of bits. They're independent if no two subsets have the same xor.
+pub fn is_linearly_independent(set: [Int], vectors: [Int]) -> Bool {
+  var sums: List<Int> = [0]
+  for item in set {
+    if sums.has(vectors[item]) { return false }
+    sums += sums.map(sum => sum ^ vectors[item])
+  }
+
+  true
+}
+
+// Whether jobs that take a day each can all be done by their deadlines.
+pub fn meets_deadlines(set: [Int], deadlines: [Int]) -> Bool {
+  set.all(job => set.count(other => deadlines[other] <= deadlines[job]) <= deadlines[job])
+}

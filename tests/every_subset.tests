@@ -1,0 +1,135 @@
+// Compares the package with trying every subset.
+
+import matroid { NotAMatroid, Rule, Solution }
+import random
+import ./models {
+  best_weight, is_acyclic, is_linearly_independent, is_within_quotas, meets_deadlines, subsets,
+  weight_of,
+}
+
+// A matroid, described so that both the package and the model can be asked about it.
+type Shape =
+  | quotas(List<Int>, List<Int>)
+  | acyclic(List<(Int, Int)>)
+  | vectors(List<Int>)
+  | deadlines(List<Int>)
+
+fn Shape.rule(self) -> Rule {
+  match self {
+    :quotas(groups, quotas) => Rule.quotas(groups, group => quotas[group])
+    :acyclic(links) => Rule.acyclic(links)
+    :vectors(vectors) => Rule.custom(is_linearly_independent(_, vectors))
+    :deadlines(deadlines) => Rule.custom(meets_deadlines(_, deadlines))
+  }
+}
+
+fn Shape.allows(self, set: [Int]) -> Bool {
+  match self {
+    :quotas(groups, quotas) => is_within_quotas(groups, quotas, set)
+    :acyclic(links) => is_acyclic(links, set)
+    :vectors(vectors) => is_linearly_independent(set, vectors)
+    :deadlines(deadlines) => meets_deadlines(set, deadlines)
+  }
+}
+
+fn numbers(edit rng: random.Rng, count: Size, below: Int) -> List<Int> {
+  List.filled_by(count, _ => rng.below(below))
+}
+
+fn random_shape(edit rng: random.Rng, item_count: Size) -> Shape {
+  match rng.below(5) {
+    0 => :quotas(numbers(edit rng, item_count, 5), List.filled(5, 1))
+    1 => :quotas(numbers(edit rng, item_count, 3), numbers(edit rng, 3, 4))
+    2 => :acyclic(List.filled_by(item_count, _ => (rng.below(6), rng.below(6))))
+    3 => :vectors(numbers(edit rng, item_count, 16))
+    else => :deadlines(numbers(edit rng, item_count, 6))
+  }
+}
+
+fn expect_best(weights: [Int], first: Shape, second: Shape) {
+  solution = matroid.heaviest(weights, first.rule(), second.rule())
+  expect_allowed(weights, solution, set => first.allows(set) and second.allows(set))
+
+  for set in subsets(weights.size) {
+    if not first.allows(set) or not second.allows(set) { continue }
+    expect (weight_of(weights, set), -set.size) <= (solution.weight, -solution.items.size)
+  }
+
+  for item, weight in weights {
+    expect i128(solution.first_weights[item]) + solution.second_weights[item] == weight
+  }
+
+  for (shape, parts) in [(first, solution.first_weights), (second, solution.second_weights)] {
+    expect weight_of(parts, solution.items) == best_weight(parts, set => shape.allows(set))
+  }
+}
+
+fn expect_allowed(weights: [Int], solution: Solution, allows: fn([Int]) -> Bool) {
+  expect subsets(weights.size).has(solution.items)
+  expect allows(solution.items)
+  expect solution.weight == weight_of(weights, solution.items)
+}
+
+test "any weights get the best set and a true certificate" (drawn: List<Int>, seed: u32) {
+  var rng = random.new(seed)
+  weights = drawn.first_items(8)
+  first = random_shape(edit rng, weights.size)
+  expect_best(weights, first, random_shape(edit rng, weights.size))
+}
+
+// Weights that are close together make for ties and long paths, which are where a search goes
+// wrong.
+test "close weights get the best set and a true certificate" {
+  set_time_limit(120s)
+  var rng = random.new(1)
+  (least, spread) = each((1, 1), (-1, 4), (10, 3), (1, 20), (Int.max_value() - 2, 3))
+  for _ in 0..300 {
+    weights = numbers(edit rng, 8, spread).map(extra => least + extra)
+    first = random_shape(edit rng, weights.size)
+    expect_best(weights, first, random_shape(edit rng, weights.size))
+  }
+}
+
+// Any rule at all on up to six items. Each set has a bit in `answers`.
+fn is_listed(set: [Int], answers: u64) -> Bool {
+  expect set.all(item => set.count(other => other == item) == 1)
+  (answers >> set.sum(item => 1 << item)) & 1 == 1
+}
+
+fn random_answers(edit rng: random.Rng) -> u64 {
+  var answers: u64 = 0
+  refusal_odds = 2 + rng.below(6)
+  for bit in 0..64 {
+    if rng.below(refusal_odds) > 0 { answers |= u64(1) << bit }
+  }
+
+  answers
+}
+
+test "rules that aren't matroids are obeyed or reported" {
+  var rng = random.new(2), reported = 0
+  for _ in 0..5000 {
+    weights = numbers(edit rng, 6, 9)
+    first = random_answers(edit rng)
+    second = random_answers(edit rng)
+    solution = matroid.heaviest(
+      weights,
+      Rule.custom(is_listed(_, first)),
+      Rule.custom(is_listed(_, second)),
+    ) catch NotAMatroid(_) {
+      reported += 1
+      continue
+    }
+
+    expect_allowed(weights, solution, set => is_listed(set, first) and is_listed(set, second))
+  }
+
+  expect 0 < reported < 5000
+}
+
+fn is_never_allowed(_set: [Int]) -> Bool { false }
+
+test "a rule that refuses even the empty set is reported" {
+  anything = Rule.quotas([0], _ => 1)
+  expect matroid.heaviest([1], anything, Rule.custom(is_never_allowed)) fails NotAMatroid {}
+}
