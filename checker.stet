@@ -82,7 +82,7 @@ fn greedy(rule: Rule, weights: [Int]) -> List<Int> {
   var order = List.filled_by(weights.size, item => item), picks = List<Int>()
   order.sort_with((a, b) => weights[a] > weights[b])
   for item in order {
-    if weights[item] > 0 and rule.allows(picks + [item]) { picks.push(item) }
+    if weights[item] > 0 and rule.allows_with(picks, item) { picks.push(item) }
   }
 
   picks

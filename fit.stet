@@ -8,6 +8,6 @@ pub type Fit = free | blocked_by(List<Int>)
 
 // `chosen` has to be allowed, and can't have `item` in it.
 pub fn find(rule: Rule, chosen: [Int], item: Int) -> Fit {
-  if rule.allows(chosen + [item]) { return :free }
-  :blocked_by(chosen.filter(out => rule.allows(chosen.filter(kept => kept != out) + [item])))
+  if rule.allows_with(chosen, item) { return :free }
+  :blocked_by(chosen.filter(out => rule.allows_with(chosen.filter(kept => kept != out), item)))
 }

@@ -53,6 +53,8 @@ pub fn Rule.allows(self, items: [Int]) -> Bool {
   }
 }
 
+internal fn Rule.allows_with(self, items: [Int], item: Int) -> Bool { @allows(items + [item]) }
+
 internal fn Rule.is_custom(self) -> Bool { @kind is :custom(_) }
 
 // A custom rule has no count, since it's asked about whatever items there are.
