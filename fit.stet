@@ -1,4 +1,5 @@
-// Works out how an item could join the chosen set under one rule.
+// Works out how an item could join the chosen set under one rule. All of the search's rule tests
+// are made here.
 
 import ./rule { Rule }
 
@@ -6,8 +7,31 @@ import ./rule { Rule }
 // With the item, those make up a circuit. An item that's never allowed has no blockers.
 pub type Fit = free | blocked_by(List<Int>)
 
+// In a matroid, an item has the same blockers for as long as they all stay chosen. A free item may
+// be blocked by whatever was added last.
+pub fn Fit.is_stale(self, is_chosen: [Bool]) -> Bool {
+  match self {
+    :free => true
+    :blocked_by(blockers) => blockers.any(blocker => not is_chosen[blocker])
+  }
+}
+
 // `chosen` has to be allowed, and can't have `item` in it.
 pub fn find(rule: Rule, chosen: [Int], item: Int) -> Fit {
   if rule.allows_with(chosen, item) { return :free }
-  :blocked_by(chosen.filter(out => rule.allows_with(chosen.filter(kept => kept != out), item)))
+
+  // Dropping some chosen items makes room just if one of them is a blocker. So halving finds a few
+  // blockers among many items in a few tests, and never takes more than two tests for each item.
+  var blockers = List<Int>(), ranges: List<(Int, Int)> = [(0, chosen.size)]
+  while ranges.pop() is some((from, to)) {
+    if from == to or not rule.allows_with(chosen[..from] + chosen[to..], item) { continue }
+    if to - from == 1 {
+      blockers.push(chosen[from])
+    } else {
+      middle = (from + to) / 2
+      ranges.extend([(middle, to), (from, middle)])
+    }
+  }
+
+  :blocked_by(blockers)
 }

@@ -16,6 +16,9 @@ import ./fit { Fit }
 // An item of positive weight that isn't chosen, and how it fits under each rule.
 pub data Candidate { item: Int, first: Fit, second: Fit }
 
+// A free fit counts as stale, so these are worked out before they're used.
+pub fn Candidate.new(item: Int) -> Candidate { Candidate { item, first: :free, second: :free } }
+
 // The rules' answers led to something that can't happen with two matroids.
 pub data NotAMatroid {}
 

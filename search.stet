@@ -10,14 +10,13 @@ import ./rule { Rule }
 // The caller has to check the result, since it means nothing unless both rules are matroids.
 pub fn propose(weights: [Int], first: Rule, second: Rule) -> Solution fails NotAMatroid {
   var is_chosen = List.filled(weights.size, false)
+  var candidates = items_where(weights.size, item => weights[item] > 0).map(Candidate.new)
   loop {
     chosen = items_where(weights.size, item => is_chosen[item])
-    candidates = items_where(weights.size, item => weights[item] > 0 and not is_chosen[item])
-      .map(item => Candidate {
-        item,
-        first: fit.find(first, chosen, item),
-        second: fit.find(second, chosen, item),
-      })
+    for edit each in candidates {
+      if each.first.is_stale(is_chosen) { each.first = fit.find(first, chosen, each.item) }
+      if each.second.is_stale(is_chosen) { each.second = fit.find(second, chosen, each.item) }
+    }
 
     paths = Paths.search(weights, candidates)
     path = paths.best(weights, candidates) else return solution(weights, chosen, paths)
@@ -25,7 +24,12 @@ pub fn propose(weights: [Int], first: Rule, second: Rule) -> Solution fails NotA
     // A path that drops as many items as it adds would gain without growing the set. Refusing it
     // keeps the number of rounds within the number of items, whatever the rules say.
     if path.size % 2 == 0 { fail NotAMatroid {} }
-    for item in path { is_chosen[item] = not is_chosen[item] }
+    for item in path {
+      if is_chosen[item] { candidates.push(Candidate.new(item)) }
+      is_chosen[item] = not is_chosen[item]
+    }
+
+    candidates.retain(each => not is_chosen[each.item])
   }
 }
 
