@@ -19,9 +19,12 @@ pub fn Fit.is_stale(self, is_chosen: [Bool]) -> Bool {
 // `chosen` has to be allowed, and can't have `item` in it.
 pub fn find(rule: Rule, chosen: [Int], item: Int) -> Fit {
   if rule.allows_with(chosen, item) { return :free }
+  :blocked_by(rule.known_blockers(chosen, item) else search_for_blockers(rule, chosen, item))
+}
 
-  // Dropping some chosen items makes room just if one of them is a blocker. So halving finds a few
-  // blockers among many items in a few tests, and never takes more than two tests for each item.
+// Dropping some chosen items makes room just if one of them is a blocker. So halving finds a few
+// blockers among many items in a few tests, and never takes more than two tests for each item.
+fn search_for_blockers(rule: Rule, chosen: [Int], item: Int) -> List<Int> {
   var blockers = List<Int>(), ranges: List<(Int, Int)> = [(0, chosen.size)]
   while ranges.pop() is some((from, to)) {
     if from == to or not rule.allows_with(chosen[..from] + chosen[to..], item) { continue }
@@ -33,5 +36,5 @@ pub fn find(rule: Rule, chosen: [Int], item: Int) -> Fit {
     }
   }
 
-  :blocked_by(blockers)
+  blockers
 }

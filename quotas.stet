@@ -23,3 +23,8 @@ pub fn Quotas.allows(self, items: [Int]) -> Bool {
 
   true
 }
+
+// For an item whose group is full, the chosen items that it could replace.
+pub fn Quotas.blockers(self, chosen: [Int], item: Int) -> List<Int> {
+  chosen.filter(other => @group_of[other] == @group_of[item])
+}

@@ -55,6 +55,16 @@ pub fn Rule.allows(self, items: [Int]) -> Bool {
 
 internal fn Rule.allows_with(self, items: [Int], item: Int) -> Bool { @allows(items + [item]) }
 
+// For an item that can't be added to an allowed set, the items that it could replace. It's none for
+// a custom rule, which can only be tested.
+internal fn Rule.known_blockers(self, chosen: [Int], item: Int) -> List<Int>? {
+  match @kind {
+    :quotas(quotas) => quotas.blockers(chosen, item)
+    :acyclic(forest) => forest.blockers(chosen, item)
+    :custom(_) => none
+  }
+}
+
 internal fn Rule.is_custom(self) -> Bool { @kind is :custom(_) }
 
 // A custom rule has no count, since it's asked about whatever items there are.

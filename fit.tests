@@ -1,0 +1,32 @@
+fn obeys(items: [Int], rule: Rule) -> Bool { rule.allows(items) }
+
+// Chooses each item that fits, in turn. Each of the rest has to be blocked by just the items that
+// it could replace, whether the rule is asked directly or only tested.
+fn expect_true_blockers(rule: Rule, item_count: Size) {
+  var chosen = List<Int>(), blocked = List<Int>()
+  for item in 0..item_count {
+    if find(rule, chosen, item) is :free { chosen.push(item) } else { blocked.push(item) }
+  }
+
+  expect rule.allows(chosen)
+  for item in blocked {
+    expected = chosen.filter(out => rule.allows(chosen.filter(kept => kept != out) + [item]))
+    expect find(rule, chosen, item) == :blocked_by(expected)
+    expect find(Rule.custom(obeys(_, rule)), chosen, item) == :blocked_by(expected)
+  }
+}
+
+type Name = Int where 0 <= it < 9
+
+test "an item's blockers under quotas" (groups: List<Name>) {
+  expect_true_blockers(Rule.quotas(groups, group => group % 4), groups.size)
+}
+
+test "a link's blockers under an acyclic rule" (links: List<(Name, Name)>) {
+  expect_true_blockers(Rule.acyclic(links), links.size)
+}
+
+test "a link's blockers in a large forest" {
+  links = List.filled_by(200, item => (item * item % 101, item * 7 % 97))
+  expect_true_blockers(Rule.acyclic(links), links.size)
+}
