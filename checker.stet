@@ -1,7 +1,9 @@
 // Confirms a solution by the greedy algorithm. It shares nothing with the search apart from the
 // rules themselves, and asks those only whether a set is allowed.
 
-import ./rule { Rule, Side, WrongItemCount }
+import ./rule { Rule, Side, WrongItemCount, is_set }
+
+part proofs/greedy, proofs/split
 
 // A set of items, with the certificate that no set which obeys both rules is heavier.
 pub data Solution {
@@ -42,6 +44,17 @@ Flaw is Shown {
 
 pub fn check(weights: [Int], first: Rule, second: Rule, solution: Solution)
     fails Flaw | WrongItemCount {
+  claim if succeeds { is_well_formed(weights, first, second, solution) }
+  claim if are_matroids(weights, first, second) {
+    succeeds == is_certified(weights, first, second, solution)
+  }
+
+  claim if succeeds and are_matroids(weights, first, second) {
+    is_unbeaten(weights, first, second, solution.weight)
+  } by {
+    certified_is_unbeaten(weights, first, second, solution)
+  }
+
   first.check_item_count(:first, weights.size)
   second.check_item_count(:second, weights.size)
   check_is_set(solution.items, weights.size)
@@ -52,8 +65,13 @@ pub fn check(weights: [Int], first: Rule, second: Rule, solution: Solution)
 }
 
 fn check_is_set(items: [Int], item_count: Size) fails Flaw {
+  claim succeeds == is_set(items, item_count)
+
   var is_seen = List.filled(item_count, false)
-  for item in items {
+  for at, item in items {
+    invariant is_set(items[..at], item_count)
+    invariant every other in 0..item_count { is_seen[other] == items[..at].has(other) }
+
     if not 0 <= item < item_count { fail :unknown_item(item) }
     if is_seen[item] { fail :repeated_item(item) }
     is_seen[item] = true
@@ -61,6 +79,8 @@ fn check_is_set(items: [Int], item_count: Size) fails Flaw {
 }
 
 fn check_split(weights: [Int], first_weights: [Int], second_weights: [Int]) fails Flaw {
+  claim succeeds == is_split(weights, first_weights, second_weights)
+
   if first_weights.size != weights.size or second_weights.size != weights.size {
     fail :wrong_certificate_size
   }
@@ -71,6 +91,12 @@ fn check_split(weights: [Int], first_weights: [Int], second_weights: [Int]) fail
 }
 
 fn check_is_best(rule: Rule, side: Side, weights: [Int], items: [Int]) fails Flaw {
+  proved require is_set(items, weights.size)
+  claim if succeeds { rule.permits(items, weights.size) }
+  claim if rule.is_matroid(weights.size) {
+    succeeds == (rule.permits(items, weights.size) and is_best_under(rule, weights, items))
+  }
+
   if not rule.allows(items) { fail :not_allowed(side) }
   best = greedy(rule, weights)
   if total_weight(weights, best) > total_weight(weights, items) { fail :not_best(side) }
@@ -79,17 +105,87 @@ fn check_is_best(rule: Rule, side: Side, weights: [Int], items: [Int]) fails Fla
 // Goes from the heaviest item to the lightest, and takes each one that adds weight and is allowed.
 // Under a single matroid, no allowed set is heavier than the result.
 fn greedy(rule: Rule, weights: [Int]) -> List<Int> {
-  var order = List.filled_by(weights.size, item => item), picks = List<Int>()
-  order.sort_with((a, b) => weights[a] > weights[b])
-  for item in order {
-    if weights[item] > 0 and rule.allows_with(picks, item) { picks.push(item) }
+  claim if rule.is_matroid(weights.size) {
+    rule.permits(result, weights.size) and is_best_under(rule, weights, result)
   }
 
+  var order = List.filled_by(weights.size, item => item), picks = List<Int>()
+  order.sort_with((a, b) => weights[a] > weights[b])
+  prove is_set(order, weights.size)
+  prove every item in 0..weights.size { order.has(item) }
+  prove is_heaviest_first(weights, order)
+  for at, item in order {
+    invariant if rule.is_matroid(weights.size) { is_greedy(rule, weights, picks, order[..at]) }
+    invariant every pick in picks { order[..at].has(pick) }
+    invariant is_set(picks, weights.size)
+
+    prove is_set(picks + [item], weights.size)
+    if weights[item] > 0 and rule.allows_with(picks, item) {
+      prove rule.permits(picks + [item], weights.size)
+      proof taking_stays_greedy(rule, weights, picks, order, at)
+      picks.push(item)
+    } else {
+      prove weights[item] <= 0 or not rule.permits(picks + [item], weights.size)
+    }
+  }
+
+  proof greedy_is_best(rule, weights, picks, order)
   picks
 }
 
 pub fn total_weight(weights: [Int], items: [Int]) -> i128 {
+  claim result == weight_of(weights, items)
+
   var total: i128 = 0
   for item in items { total += weights[item] }
   total
+}
+
+// The terms below are for claims, and are never compiled.
+
+pub spec fn weight_of(weights: [Int], items: [Int]) -> Int {
+  items.sum(item => weights.get(item) else 0)
+}
+
+pub spec fn is_split(weights: [Int], first_weights: [Int], second_weights: [Int]) -> Bool {
+  first_weights.size == weights.size
+    and second_weights.size == weights.size
+    and every item, weight in weights { first_weights[item] + second_weights[item] == weight }
+}
+
+// No set that the rule allows is heavier than these items.
+pub spec fn is_best_under(rule: Rule, weights: [Int], items: [Int]) -> Bool {
+  every other: List<Int> {
+    if rule.permits(other, weights.size) { weight_of(weights, other) <= weight_of(weights, items) }
+  }
+}
+
+pub spec fn are_matroids(weights: [Int], first: Rule, second: Rule) -> Bool {
+  first.is_matroid(weights.size) and second.is_matroid(weights.size)
+}
+
+// The set obeys both rules, its total is right, and each item's parts add up to its weight.
+pub spec fn is_well_formed(weights: [Int], first: Rule, second: Rule, solution: Solution) -> Bool {
+  first.is_for(weights.size)
+    and second.is_for(weights.size)
+    and first.permits(solution.items, weights.size)
+    and second.permits(solution.items, weights.size)
+    and solution.weight == weight_of(weights, solution.items)
+    and is_split(weights, solution.first_weights, solution.second_weights)
+}
+
+// The set is also best under each rule alone, by that rule's part of the weights.
+pub spec fn is_certified(weights: [Int], first: Rule, second: Rule, solution: Solution) -> Bool {
+  is_well_formed(weights, first, second, solution)
+    and is_best_under(first, solution.first_weights, solution.items)
+    and is_best_under(second, solution.second_weights, solution.items)
+}
+
+// No set that obeys both rules weighs more than this.
+pub spec fn is_unbeaten(weights: [Int], first: Rule, second: Rule, weight: Int) -> Bool {
+  every other: List<Int> {
+    if first.permits(other, weights.size) and second.permits(other, weights.size) {
+      weight_of(weights, other) <= weight
+    }
+  }
 }

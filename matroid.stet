@@ -3,7 +3,7 @@
 
 pub module
 
-import ./checker
+import ./checker { are_matroids, is_certified, is_unbeaten, is_well_formed }
 import ./paths
 import ./quotas
 import ./rule
@@ -24,6 +24,12 @@ pub type NotAMatroid = paths.NotAMatroid
 // obeys both rules but may not be the heaviest.
 pub fn heaviest(weights: [Int], first: Rule, second: Rule) -> Solution
     fails WrongItemCount | NotAMatroid {
+  claim if succeeds { is_well_formed(weights, first, second, result) }
+  claim if succeeds and are_matroids(weights, first, second) {
+    is_certified(weights, first, second, result)
+      and is_unbeaten(weights, first, second, result.weight)
+  }
+
   first.check_item_count(:first, weights.size)
   second.check_item_count(:second, weights.size)
   solution = search.propose(weights, first, second)
@@ -43,5 +49,14 @@ pub fn heaviest(weights: [Int], first: Rule, second: Rule) -> Solution
 // most n + 1 times.
 pub fn check(weights: [Int], first: Rule, second: Rule, solution: Solution)
     fails Flaw | WrongItemCount {
+  claim if succeeds { is_well_formed(weights, first, second, solution) }
+  claim if are_matroids(weights, first, second) {
+    succeeds == is_certified(weights, first, second, solution)
+  }
+
+  claim if succeeds and are_matroids(weights, first, second) {
+    is_unbeaten(weights, first, second, solution.weight)
+  }
+
   checker.check(weights, first, second, solution)
 }

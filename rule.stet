@@ -81,3 +81,46 @@ internal fn Rule.check_item_count(self, side: Side, weight_count: Int) fails Wro
     fail WrongItemCount { side, item_count, weight_count }
   }
 }
+
+// The terms below are for claims, and are never compiled.
+
+pub spec fn is_set(items: [Int], item_count: Int) -> Bool {
+  items.all_distinct(item => item) and every item in items { 0 <= item < item_count }
+}
+
+pub spec fn Rule.is_for(self, item_count: Int) -> Bool {
+  @item_count() is none or (@item_count() is some(count) and count == item_count)
+}
+
+// The items are a set, and the rule answers yes to it.
+pub spec fn Rule.permits(self, items: [Int], item_count: Int) -> Bool {
+  items.size <= Size.max_items()
+    and is_set(items, item_count)
+    and (@allows(items) returns _)
+    and @allows(items)
+}
+
+// The three conditions that are listed at `Rule.custom`.
+pub spec fn Rule.is_matroid(self, item_count: Int) -> Bool {
+  @permits([], item_count) and @can_shrink(item_count) and @can_grow(item_count)
+}
+
+pub spec fn Rule.can_shrink(self, n: Int) -> Bool {
+  every small: List<Int> {
+    every large: List<Int> {
+      if @permits(large, n) and is_set(small, n) and (every item in small { large.has(item) }) {
+        @permits(small, n)
+      }
+    }
+  }
+}
+
+pub spec fn Rule.can_grow(self, n: Int) -> Bool {
+  every small: List<Int> {
+    every large: List<Int> {
+      if @permits(small, n) and @permits(large, n) and small.size < large.size {
+        any item in large { @permits(small + [item], n) }
+      }
+    }
+  }
+}

@@ -1,0 +1,26 @@
+// Why a split of the weights shows that a set is the heaviest under both rules.
+
+part of checker
+
+// Any other set loses or ties on each part of the weights, and so on their sum.
+proof fn certified_is_unbeaten(weights: [Int], first: Rule, second: Rule, solution: Solution) {
+  claim if is_certified(weights, first, second, solution) {
+    is_unbeaten(weights, first, second, solution.weight)
+  }
+
+  if is_certified(weights, first, second, solution) {
+    parts_add_up(weights, solution.first_weights, solution.second_weights, solution.items)
+    prove every other: List<Int> {
+      if first.permits(other, weights.size) and second.permits(other, weights.size) {
+        weight_of(weights, other) <= solution.weight
+      }
+    } by {
+      parts_add_up(weights, solution.first_weights, solution.second_weights, other)
+    }
+  }
+}
+
+proof fn parts_add_up(weights: [Int], first: [Int], second: [Int], items: [Int]) {
+  require is_split(weights, first, second)
+  claim weight_of(weights, items) == weight_of(first, items) + weight_of(second, items)
+}
