@@ -1,22 +1,40 @@
 // The rule that each group of items has a quota, which is known as a partition matroid.
 
+part proofs/quotas
+
 pub type Quota = Int where it >= 0
 
 // Groups are numbered from 0. `group_of` has an entry for each item, and `quota_of` for each group.
 pub type Quotas { group_of: List<Size>, quota_of: List<Quota> }
+  claim every group in @group_of { group < @quota_of.size }
 
 pub fn Quotas.new<Group: Key + Copy>(groups: [Group], quota: fn(Group) -> Quota) -> Quotas {
+  claim result.item_count() == groups.size
+
   var numbers = Map<Group, Size>(), group_of = List<Size>()
-  for group in groups { group_of.push(numbers.get_or_insert(group, numbers.size)) }
+  for item, group in groups {
+    invariant group_of.size == item
+    invariant every number in group_of { number < numbers.size }
+    invariant every _, number in numbers { number < numbers.size }
+
+    group_of.push(numbers.get_or_insert(group, numbers.size))
+  }
+
   Quotas { group_of, quota_of: numbers.map((group, _) => quota(group)) }
 }
 
 pub fn Quotas.item_count(self) -> Size { @group_of.size }
 
 pub fn Quotas.allows(self, items: [Int]) -> Bool {
+  claim result == @are_met_by(items)
+
   var used = List.filled(@quota_of.size, 0)
-  for item in items {
+  for at, item in items {
+    invariant every group in 0..used.size { used[group] == @used(items[..at], group) }
+    invariant @are_met_by(items[..at])
+
     group = @group_of[item]
+    prove @used(items, group) >= @used(items[..at + 1], group)
     if used[group] == @quota_of[group] { return false }
     used[group] += 1
   }
@@ -27,4 +45,18 @@ pub fn Quotas.allows(self, items: [Int]) -> Bool {
 // For an item whose group is full, the chosen items that it could replace.
 pub fn Quotas.blockers(self, chosen: [Int], item: Int) -> List<Int> {
   chosen.filter(other => @group_of[other] == @group_of[item])
+}
+
+// The terms below are for claims, and are never compiled.
+
+spec fn Quotas.is_in(self, item: Int, group: Int) -> Bool {
+  0 <= item < @group_of.size and @group_of[item] == group
+}
+
+spec fn Quotas.used(self, items: [Int], group: Int) -> Int {
+  items.count(item => @is_in(item, group))
+}
+
+pub spec fn Quotas.are_met_by(self, items: [Int]) -> Bool {
+  every group, quota in @quota_of { @used(items, group) <= quota }
 }

@@ -4,6 +4,8 @@
 import ./forest { Forest }
 import ./quotas { Quota, Quotas }
 
+part proofs/rule
+
 pub type Rule { kind: Kind }
 
 type Kind = quotas(Quotas) | acyclic(Forest) | custom(fn([Int]) -> Bool)
@@ -24,7 +26,13 @@ WrongItemCount is Shown {
 // Item i belongs to `groups[i]`, and a set may have at most `quota(group)` items from each group.
 // `quota` is called once for each group.
 pub fn Rule.quotas<Group: Key + Copy>(groups: [Group], quota: fn(Group) -> Quota) -> Rule {
-  Rule { kind: :quotas(Quotas.new(groups, quota)) }
+  claim result.is_for(groups.size) and result.is_matroid(groups.size)
+
+  quotas = Quotas.new(groups, quota)
+  spec made = quotas
+  rule = Rule { kind: :quotas(quotas) }
+  proof quotas_are_a_matroid(rule, made)
+  rule
 }
 
 // Item i is a link between the two nodes of `links[i]`, and a set may not contain a cycle. Links
@@ -46,6 +54,8 @@ pub fn Rule.custom(take allows: fn([Int]) -> Bool) -> Rule { Rule { kind: :custo
 
 // Says whether a set obeys the rule. Its items have to be ones that the rule was made for.
 pub fn Rule.allows(self, items: [Int]) -> Bool {
+  claim if @kind is :quotas(quotas) { result == quotas.are_met_by(items) }
+
   match @kind {
     :quotas(quotas) => quotas.allows(items)
     :acyclic(forest) => forest.allows(items)
@@ -92,12 +102,13 @@ pub spec fn Rule.is_for(self, item_count: Int) -> Bool {
   @item_count() is none or (@item_count() is some(count) and count == item_count)
 }
 
-// The items are a set, and the rule answers yes to it.
+// The items are a set that obeys the rule.
 pub spec fn Rule.permits(self, items: [Int], item_count: Int) -> Bool {
-  items.size <= Size.max_items()
-    and is_set(items, item_count)
-    and (@allows(items) returns _)
-    and @allows(items)
+  if items.size > Size.max_items() or not is_set(items, item_count) { return false }
+  match @kind {
+    :quotas(quotas) => quotas.are_met_by(items)
+    :acyclic(_) | :custom(_) => (@allows(items) returns _) and @allows(items)
+  }
 }
 
 // The three conditions that are listed at `Rule.custom`.
