@@ -9,6 +9,12 @@ import ./rule { Rule }
 
 // The caller has to check the result, since it means nothing unless both rules are matroids.
 pub fn propose(weights: [Int], first: Rule, second: Rule) -> Solution fails NotAMatroid {
+  proved require first.is_for(weights.size) and second.is_for(weights.size)
+
+  // There are at most n + 1 rounds. In each, c candidates are tested against k chosen items under
+  // two rules, which takes at most 2c(2k + 1) tests, where c + k is at most n.
+  tested claim Rule.allows_with.calls.size <= (weights.size + 1).power(3)
+
   var is_chosen = List.filled(weights.size, false)
   var candidates = items_where(weights.size, item => weights[item] > 0).map(Candidate.new)
   loop {
