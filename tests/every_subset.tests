@@ -133,3 +133,18 @@ test "a rule that refuses even the empty set is reported" {
   anything = Rule.quotas([0], _ => 1)
   expect matroid.heaviest([1], anything, Rule.custom(is_never_allowed)) fails NotAMatroid {}
 }
+
+// The search may then choose a set that breaks the ready-made rule, and go on to ask it for
+// blockers.
+test "a matroid is obeyed even beside a rule that isn't one" (drawn: [u8; 6], seed: u32) {
+  var rng = random.new(seed)
+  weights = drawn.map(Int)
+  for _ in 0..20 {
+    shape = random_shape(edit rng, weights.size)
+    answers = random_answers(edit rng)
+    var rules = [shape.rule(), Rule.custom(is_listed(_, answers))]
+    rng.shuffle(edit rules)
+    solution = matroid.heaviest(weights, rules[0], rules[1]) catch NotAMatroid(_) { continue }
+    expect_allowed(weights, solution, set => shape.allows(set) and is_listed(set, answers))
+  }
+}

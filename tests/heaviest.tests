@@ -1,4 +1,4 @@
-import matroid { Rule, WrongItemCount }
+import matroid { Flaw, NotAMatroid, Rule, WrongItemCount }
 
 fn one_each(groups: [Int]) -> Rule { Rule.quotas(groups, _ => 1) }
 
@@ -62,4 +62,11 @@ test "one path can swap every item" (is_reversed: Bool) {
   first = one_each(order.map(at => at / 2))
   second = one_each(order.map(at => (at + 1) / 2))
   expect matroid.heaviest(weights, first, second).items == List.filled_by(21, at => at * 2)
+}
+
+test "failures say what's wrong" {
+  miscount = WrongItemCount { side: :second, item_count: 1, weight_count: 2 }
+  expect "{miscount}" == "the second rule describes 1 item, but the weights describe 2"
+  expect "{NotAMatroid {}}" == "a custom rule isn't a matroid"
+  expect "{Flaw.not_allowed(:first)}" == "the first rule doesn't allow the chosen set"
 }
