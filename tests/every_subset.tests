@@ -148,3 +148,29 @@ test "a matroid is obeyed even beside a rule that isn't one" (drawn: [u8; 6], se
     expect_allowed(weights, solution, set => shape.allows(set) and is_listed(set, answers))
   }
 }
+
+fn random_sparse_shape(edit rng: random.Rng, item_count: Size) -> Shape {
+  name_count = 2 + rng.below(item_count / 2)
+  if rng.below(2) == 0 {
+    :acyclic(List.filled_by(item_count, _ => (rng.below(name_count), rng.below(name_count))))
+  } else {
+    :quotas(numbers(edit rng, item_count, name_count), numbers(edit rng, name_count, 4))
+  }
+}
+
+// These have longer paths, but too many subsets to try, so they rest on the checker.
+test "a problem of 60 items gets a confirmed set, with its rules in either order" (seed: u32) {
+  set_time_limit(120s)
+  var rng = random.new(seed)
+  spread = [2, 10, 1000][rng.below(3)]
+  weights = numbers(edit rng, 60, spread).map(extra => 100 + extra)
+  first = random_sparse_shape(edit rng, weights.size)
+  second = random_sparse_shape(edit rng, weights.size)
+
+  solution = matroid.heaviest(weights, first.rule(), second.rule())
+  matroid.check(weights, first.rule(), second.rule(), solution)
+  expect first.allows(solution.items) and second.allows(solution.items)
+
+  swapped = matroid.heaviest(weights, second.rule(), first.rule())
+  expect swapped.weight == solution.weight and swapped.items.size == solution.items.size
+}
