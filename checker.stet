@@ -68,10 +68,7 @@ fn check_is_set(items: [Int], item_count: Size) fails Flaw {
   claim succeeds == is_set(items, item_count)
 
   var is_seen = List.filled(item_count, false)
-  for at, item in items {
-    invariant is_set(items[..at], item_count)
-    invariant every other in 0..item_count { is_seen[other] == items[..at].has(other) }
-
+  for item in items {
     if not 0 <= item < item_count { fail :unknown_item(item) }
     if is_seen[item] { fail :repeated_item(item) }
     is_seen[item] = true
@@ -112,20 +109,14 @@ fn greedy(rule: Rule, weights: [Int]) -> List<Int> {
   var order = List.filled_by(weights.size, item => item), picks = List<Int>()
   order.sort_with((a, b) => weights[a] > weights[b])
   prove is_set(order, weights.size)
-  prove every item in 0..weights.size { order.has(item) }
-  prove is_heaviest_first(weights, order)
   for at, item in order {
     invariant if rule.is_matroid(weights.size) { is_greedy(rule, weights, picks, order[..at]) }
     invariant every pick in picks { order[..at].has(pick) }
     invariant is_set(picks, weights.size)
 
-    prove is_set(picks + [item], weights.size)
     if weights[item] > 0 and rule.allows_with(picks, item) {
-      prove rule.permits(picks + [item], weights.size)
       proof taking_stays_greedy(rule, weights, picks, order, at)
       picks.push(item)
-    } else {
-      prove weights[item] <= 0 or not rule.permits(picks + [item], weights.size)
     }
   }
 

@@ -12,9 +12,7 @@ pub fn Quotas.new<Group: Key + Copy>(groups: [Group], quota: fn(Group) -> Quota)
   claim result.item_count() == groups.size
 
   var numbers = Map<Group, Size>(), group_of = List<Size>()
-  for item, group in groups {
-    invariant group_of.size == item
-    invariant every number in group_of { number < numbers.size }
+  for group in groups {
     invariant every _, number in numbers { number < numbers.size }
 
     group_of.push(numbers.get_or_insert(group, numbers.size))
@@ -31,10 +29,8 @@ pub fn Quotas.allows(self, items: [Int]) -> Bool {
   var used = List.filled(@quota_of.size, 0)
   for at, item in items {
     invariant every group in 0..used.size { used[group] == @used(items[..at], group) }
-    invariant @are_met_by(items[..at])
 
     group = @group_of[item]
-    prove @used(items, group) >= @used(items[..at + 1], group)
     if used[group] == @quota_of[group] { return false }
     used[group] += 1
   }

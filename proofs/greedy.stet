@@ -53,19 +53,12 @@ proof fn taking_stays_greedy(rule: Rule, weights: [Int], picks: [Int], order: [I
   next = picks + [order[at]]
   if rule.is_matroid(n) and is_greedy(rule, weights, picks, order[..at]) {
     prove nothing_fits_above(rule, weights, picks, weight_at(weights, order[at]))
-    prove every k in 0..next.size {
-      nothing_fits_above(rule, weights, next[..k], weight_at(weights, next[k]))
-    } by {
-      if k < picks.size { prove next[..k] == picks[..k] } else { prove next[..k] == picks }
-    }
 
     prove every item in order[..at] {
       if rule.permits(next + [item], n) { rule.permits(picks + [item], n) }
     } by {
       shrink(rule, n, picks + [item], next + [item])
     }
-
-    prove not is_set(next + [order[at]], n)
   }
 }
 
@@ -76,7 +69,6 @@ proof fn greedy_is_best(rule: Rule, weights: [Int], picks: [Int], order: [Int]) 
   }
 
   if rule.is_matroid(weights.size) and is_greedy(rule, weights, picks, order) {
-    prove nothing_fits_above(rule, weights, picks, 0)
     prove every other: List<Int> {
       if rule.permits(other, weights.size) {
         weight_of(weights, other) <= weight_of(weights, picks)
@@ -85,7 +77,6 @@ proof fn greedy_is_best(rule: Rule, weights: [Int], picks: [Int], order: [Int]) 
       k = min(other.size, picks.size)
       first_picks_outweigh(rule, weights, picks, order, other)
       prove picks == picks[..k] + picks[k..]
-      prove weight_of(weights, picks[k..]) >= 0
     }
   }
 }

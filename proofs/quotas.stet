@@ -42,7 +42,6 @@ proof fn Quotas.some_group_has_more(self, small: [Int], large: [Int], limit: Int
   if limit > 0 {
     last = limit - 1
     prove @count_below(small, limit) == @count_below(small, last) + @used(small, last)
-    prove @count_below(large, limit) == @count_below(large, last) + @used(large, last)
     if @used(small, last) >= @used(large, last) { @some_group_has_more(small, large, last) }
   }
 }

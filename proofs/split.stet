@@ -2,7 +2,6 @@
 
 part of checker
 
-// Any other set loses or ties on each part of the weights, and so on their sum.
 proof fn certified_is_unbeaten(weights: [Int], first: Rule, second: Rule, solution: Solution) {
   claim if is_certified(weights, first, second, solution) {
     is_unbeaten(weights, first, second, solution.weight)
@@ -10,6 +9,8 @@ proof fn certified_is_unbeaten(weights: [Int], first: Rule, second: Rule, soluti
 
   if is_certified(weights, first, second, solution) {
     parts_add_up(weights, solution.first_weights, solution.second_weights, solution.items)
+
+    // Any other set loses or ties on each part of the weights, and so on their sum.
     prove every other: List<Int> {
       if first.permits(other, weights.size) and second.permits(other, weights.size) {
         weight_of(weights, other) <= solution.weight
