@@ -12,3 +12,8 @@
 5. A quota is never exceeded, an acyclic rule never lets a cycle through, and neither refuses anything else.
 6. Any integer weights work. Nothing overflows.
 7. My rule is tested a polynomial number of times, whatever the weights and even if it isn't a matroid, so hundreds of items are practical.
+
+## Other rules
+- The same call always returns the same set. Which of several equally heavy and equally small sets that is may change if the items or the rules are reordered.
+- `check` accepts a solution's items in any order, and any heaviest set, even one that `heaviest` wouldn't pick in a tie.
+- A negative quota is the caller's mistake and panics, and so may asking a ready-made rule's `allows` about an item that it wasn't made for.
