@@ -70,3 +70,10 @@ test "failures say what's wrong" {
   expect "{NotAMatroid {}}" == "a custom rule isn't a matroid"
   expect "{Flaw.not_allowed(:first)}" == "the first rule doesn't allow the chosen set"
 }
+
+// Several paths gain the same here, and applying a longer one would close a cycle.
+test "of two paths that gain the same, the shorter is taken" {
+  first = Rule.acyclic([(1, 0), (3, 1), (0, 1), (0, 3), (3, 0), (2, 1)])
+  second = Rule.acyclic([(0, 1), (1, 2), (1, 0), (1, 0), (3, 0), (1, 2)])
+  expect matroid.heaviest([2, 2, 2, 2, 2, 2], first, second).weight == 6
+}
