@@ -89,7 +89,7 @@ fn Paths.gain(self, weights: [Int], item: Int) -> Int { weights[item] - @labels[
 // The items on the path that gains the most, from its end to its start, or none if no path gains.
 pub fn Paths.best(self, weights: [Int], candidates: [Candidate]) -> List<Int>? {
   ends = candidates.filter_map(each => if each.second is :free { some(each.item) } else { none })
-  var item = try ends.min_by(end => (-@gain(weights, end), @labels[end].hops))
+  var item = try ends.max_by(end => @gain(weights, end))
   if @gain(weights, item) == 0 { return none }
 
   var path: List<Int> = [item]
