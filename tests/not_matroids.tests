@@ -1,0 +1,23 @@
+// Rules that aren't matroids, each of which reaches one of the search's refusals.
+
+import matroid { NotAMatroid, Rule }
+
+fn is_unlisted(items: [Int], refused: [List<Int>]) -> Bool { not refused.has(items.sorted()) }
+
+fn refusing(refused: [List<Int>]) -> Rule { Rule.custom(is_unlisted(_, refused)) }
+
+// Following those swaps would take a cost below 0, and the next gain past the largest Int.
+test "swaps that gain weight without adding an item are reported before they overflow" {
+  most = Int.max_value()
+  first = refusing([[0, 1], [1, 2], [0, 1, 2], [0, 2, 3]])
+  second = refusing([[1, 3], [0, 1, 3], [0, 2, 3], [1, 2, 3]])
+  expect matroid.heaviest([2, most, most, 1], first, second) fails NotAMatroid {}
+}
+
+// Applying that path would spend a round without growing the set, and the limit on rule tests rests
+// on there being no such rounds.
+test "a best path that drops as many items as it adds is reported" {
+  first = refusing([[0, 1], [0, 1, 3]])
+  second = refusing([[1, 3]])
+  expect matroid.heaviest([5, 6, 2, 6], first, second) fails NotAMatroid {}
+}
