@@ -55,6 +55,8 @@ pub fn check(weights: [Int], first: Rule, second: Rule, solution: Solution)
     certified_is_unbeaten(weights, first, second, solution)
   }
 
+  claim Rule.ask.calls.size <= 2 * weights.size + 2
+
   first.check_item_count(:first, weights.size)
   second.check_item_count(:second, weights.size)
   check_is_set(solution.items, weights.size)
@@ -94,7 +96,9 @@ fn check_is_best(rule: Rule, side: Side, weights: [Int], items: [Int]) fails Fla
     succeeds == (rule.permits(items, weights.size) and is_best_under(rule, weights, items))
   }
 
-  if not rule.allows(items) { fail :not_allowed(side) }
+  claim Rule.ask.calls.size <= weights.size + 1
+
+  if not rule.ask(items) { fail :not_allowed(side) }
   best = greedy(rule, weights)
   if total_weight(weights, best) > total_weight(weights, items) { fail :not_best(side) }
 }
@@ -105,6 +109,8 @@ fn greedy(rule: Rule, weights: [Int]) -> List<Int> {
   claim if rule.is_matroid(weights.size) {
     rule.permits(result, weights.size) and is_best_under(rule, weights, result)
   }
+
+  claim Rule.ask.calls.size <= weights.size
 
   var order = List.filled_by(weights.size, item => item), picks = List<Int>()
   order.sort_with((a, b) => weights[a] > weights[b])

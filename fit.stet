@@ -18,7 +18,7 @@ pub fn Fit.is_stale(self, is_chosen: [Bool]) -> Bool {
 
 // `chosen` has to be allowed, and can't have `item` in it.
 pub fn find(rule: Rule, chosen: [Int], item: Int) -> Fit {
-  claim Rule.allows_with.calls.size <= 2 * chosen.size + 1
+  claim Rule.ask.calls.size <= 2 * chosen.size + 1
 
   if rule.allows_with(chosen, item) { return :free }
   :blocked_by(rule.known_blockers(chosen, item) else search_for_blockers(rule, chosen, item))
@@ -27,12 +27,12 @@ pub fn find(rule: Rule, chosen: [Int], item: Int) -> Fit {
 // Dropping some chosen items makes room just if one of them is a blocker. So halving finds a few
 // blockers among many items in a few tests, and never takes more than two tests for each item.
 fn search_for_blockers(rule: Rule, chosen: [Int], item: Int) -> List<Int> {
-  claim Rule.allows_with.calls.size <= 2 * chosen.size
+  claim Rule.ask.calls.size <= 2 * chosen.size
 
   var blockers = List<Int>(), ranges: List<(Int, Int)> = [(0, chosen.size)]
   while ranges.pop() is some((from, to)) {
     invariant every (a, b) in ranges { 0 <= a <= b <= chosen.size }
-    invariant Rule.allows_with.calls.size + ranges.sum(((a, b)) => max(2 * (b - a) - 1, 0))
+    invariant Rule.ask.calls.size + ranges.sum(((a, b)) => max(2 * (b - a) - 1, 0))
       <= 2 * chosen.size
 
     if from == to or not rule.allows_with(chosen[..from] + chosen[to..], item) { continue }

@@ -58,5 +58,7 @@ pub fn check(weights: [Int], first: Rule, second: Rule, solution: Solution)
     is_unbeaten(weights, first, second, solution.weight)
   }
 
+  claim Rule.ask.calls.size <= 2 * weights.size + 2
+
   checker.check(weights, first, second, solution)
 }

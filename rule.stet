@@ -63,7 +63,11 @@ pub fn Rule.allows(self, items: [Int]) -> Bool {
   }
 }
 
-internal fn Rule.allows_with(self, items: [Int], item: Int) -> Bool { @allows(items + [item]) }
+// The search and the checker make all of their rule tests here, so that claims can count them. A
+// custom rule's own calls of `allows` aren't counted.
+internal fn Rule.ask(self, items: [Int]) -> Bool { @allows(items) }
+
+internal fn Rule.allows_with(self, items: [Int], item: Int) -> Bool { @ask(items + [item]) }
 
 // For an item that can't be added to an allowed set, the items that it could replace. It's none for
 // a custom rule, which can only be tested.

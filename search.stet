@@ -13,7 +13,7 @@ pub fn propose(weights: [Int], first: Rule, second: Rule) -> Solution fails NotA
 
   // There are at most n + 1 rounds. In each, c candidates are tested against k chosen items under
   // two rules, which takes at most 2c(2k + 1) tests, where c + k is at most n.
-  tested claim Rule.allows_with.calls.size <= (weights.size + 1).power(3)
+  tested claim Rule.ask.calls.size <= (weights.size + 1).power(3)
 
   var is_chosen = List.filled(weights.size, false)
   var candidates = items_where(weights.size, item => weights[item] > 0).map(Candidate.new)
