@@ -10,15 +10,26 @@ pub type Quotas { group_of: List<Size>, quota_of: List<Quota> }
 
 pub fn Quotas.new<Group: Key + Copy>(groups: [Group], quota: fn(Group) -> Quota) -> Quotas {
   claim result.item_count() == groups.size
+  claim every items: List<Int> { result.are_met_by(items) == is_within(groups, quota, items) }
 
   var numbers = Map<Group, Size>(), group_of = List<Size>()
-  for group in groups {
-    invariant every _, number in numbers { number < numbers.size }
+  for item, group in groups {
+    invariant every at, entry in numbers.entry_list() { entry.value == at }
+    invariant every before in 0..item {
+      group_of[before] < numbers.size
+        and numbers.entry_list()[group_of[before]].key == groups[before]
+    }
 
     group_of.push(numbers.get_or_insert(group, numbers.size))
   }
 
-  Quotas { group_of, quota_of: numbers.map((group, _) => quota(group)) }
+  quotas = Quotas { group_of, quota_of: numbers.map((group, _) => quota(group)) }
+  prove quotas.stand_for(groups, quota)
+  prove every items: List<Int> { quotas.are_met_by(items) == is_within(groups, quota, items) } by {
+    quotas.are_met_just_if_within(groups, quota, items)
+  }
+
+  quotas
 }
 
 pub fn Quotas.item_count(self) -> Size { @group_of.size }
@@ -44,6 +55,19 @@ pub fn Quotas.blockers(self, chosen: [Int], item: Int) -> List<Int> {
 }
 
 // The terms below are for claims, and are never compiled.
+
+// None of the caller's groups has more of these items than the caller's quota for it.
+pub spec fn is_within<Group: Key + Copy>(
+  groups: [Group],
+  quota: fn(Group) -> Quota,
+  items: [Int],
+) -> Bool {
+  every group in groups { count_in(groups, group, items) <= quota(group) }
+}
+
+spec fn count_in<Group: Key + Copy>(groups: [Group], group: Group, items: [Int]) -> Int {
+  items.count(item => 0 <= item < groups.size and groups[item] == group)
+}
 
 spec fn Quotas.is_in(self, item: Int, group: Int) -> Bool {
   0 <= item < @group_of.size and @group_of[item] == group

@@ -2,7 +2,7 @@
 // those numbers, in any order and with none repeated.
 
 import ./forest { Forest }
-import ./quotas { Quota, Quotas }
+import ./quotas { Quota, Quotas, is_within }
 
 part proofs/rule
 
@@ -27,6 +27,10 @@ WrongItemCount is Shown {
 // `quota` is called once for each group.
 pub fn Rule.quotas<Group: Key + Copy>(groups: [Group], quota: fn(Group) -> Quota) -> Rule {
   claim result.is_for(groups.size) and result.is_matroid(groups.size)
+  claim every items: List<Int> {
+    result.permits(items, groups.size)
+      == (is_set(items, groups.size) and is_within(groups, quota, items))
+  }
 
   quotas = Quotas.new(groups, quota)
   spec made = quotas

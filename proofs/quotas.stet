@@ -1,6 +1,35 @@
-// Why quotas are a matroid.
+// Why numbering the groups changes nothing, and why quotas are a matroid.
 
 part of quotas
+
+// Two items share a number just if they share a group, and each number has its group's quota.
+spec fn Quotas.stand_for<Group: Key + Copy>(
+  self,
+  groups: [Group],
+  quota: fn(Group) -> Quota,
+) -> Bool {
+  @group_of.size == groups.size
+    and (every item, group in groups { @quota_of[@group_of[item]] == quota(group) })
+    and every a in 0..groups.size {
+      every b in 0..groups.size { (@group_of[a] == @group_of[b]) == (groups[a] == groups[b]) }
+    }
+}
+
+proof fn Quotas.are_met_just_if_within<Group: Key + Copy>(
+  self,
+  groups: [Group],
+  quota: fn(Group) -> Quota,
+  items: [Int],
+) {
+  require @stand_for(groups, quota)
+  claim @are_met_by(items) == is_within(groups, quota, items)
+
+  prove every item, group in groups {
+    @used(items, @group_of[item]) == count_in(groups, group, items)
+  }
+
+  prove every number in 0..@quota_of.size { @group_of.has(number) or @used(items, number) == 0 }
+}
 
 // If one set has nothing in a group that another lacks, it uses no more of that group.
 proof fn Quotas.uses_no_more(self, a: [Int], b: [Int], group: Int) {
