@@ -1,7 +1,8 @@
 // Confirms a solution by the greedy algorithm. It shares nothing with the search apart from the
 // rules themselves, and asks those only whether a set is allowed.
 
-import ./rule { Rule, Side, WrongItemCount, is_set }
+import ./rule { Rule, Side, WrongItemCount }
+import ./sets { is_set }
 
 part proofs/greedy, proofs/split
 

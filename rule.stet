@@ -1,8 +1,10 @@
 // A rule says which sets of items are allowed. Items are numbered from 0, and a set is a list of
 // those numbers, in any order and with none repeated.
 
+import ./cycles { has_cycle }
 import ./forest { Forest }
 import ./quotas { Quota, Quotas, is_within }
+import ./sets { is_set }
 
 part proofs/rule
 
@@ -43,6 +45,11 @@ pub fn Rule.quotas<Group: Key + Copy>(groups: [Group], quota: fn(Group) -> Quota
 // have no direction. Two links between the same nodes are a cycle, and so is one from a node to
 // itself.
 pub fn Rule.acyclic<Node: Key + Copy>(links: [(Node, Node)]) -> Rule {
+  claim result.is_for(links.size)
+  claim every items: List<Int> {
+    result.permits(items, links.size) == (is_set(items, links.size) and not has_cycle(links, items))
+  }
+
   Rule { kind: :acyclic(Forest.new(links)) }
 }
 
@@ -59,6 +66,7 @@ pub fn Rule.custom(take allows: fn([Int]) -> Bool) -> Rule { Rule { kind: :custo
 // Says whether a set obeys the rule. Its items have to be ones that the rule was made for.
 pub fn Rule.allows(self, items: [Int]) -> Bool {
   claim if @kind is :quotas(quotas) { result == quotas.are_met_by(items) }
+  claim if @kind is :acyclic(forest) { result == forest.is_forest(items) }
 
   match @kind {
     :quotas(quotas) => quotas.allows(items)
@@ -69,7 +77,11 @@ pub fn Rule.allows(self, items: [Int]) -> Bool {
 
 // The search and the checker make all of their rule tests here, so that claims can count them. A
 // custom rule's own calls of `allows` aren't counted.
-internal fn Rule.ask(self, items: [Int]) -> Bool { @allows(items) }
+internal fn Rule.ask(self, items: [Int]) -> Bool {
+  claim result == @is_obeyed_by(items)
+
+  @allows(items)
+}
 
 internal fn Rule.allows_with(self, items: [Int], item: Int) -> Bool { @ask(items + [item]) }
 
@@ -102,21 +114,23 @@ internal fn Rule.check_item_count(self, side: Side, weight_count: Int) fails Wro
 
 // The terms below are for claims, and are never compiled.
 
-pub spec fn is_set(items: [Int], item_count: Int) -> Bool {
-  items.all_distinct(item => item) and every item in items { 0 <= item < item_count }
-}
-
 pub spec fn Rule.is_for(self, item_count: Int) -> Bool {
   @item_count() is none or (@item_count() is some(count) and count == item_count)
 }
 
-// The items are a set that obeys the rule.
-pub spec fn Rule.permits(self, items: [Int], item_count: Int) -> Bool {
-  if items.size > Size.max_items() or not is_set(items, item_count) { return false }
+pub spec fn Rule.is_obeyed_by(self, items: [Int]) -> Bool {
+  opaque
+  if items.size > Size.max_items() { return false }
   match @kind {
     :quotas(quotas) => quotas.are_met_by(items)
-    :acyclic(_) | :custom(_) => (@allows(items) returns _) and @allows(items)
+    :acyclic(forest) => forest.is_forest(items)
+    :custom(_) => (@allows(items) returns _) and @allows(items)
   }
+}
+
+// The items are a set that obeys the rule.
+pub spec fn Rule.permits(self, items: [Int], item_count: Int) -> Bool {
+  items.size <= Size.max_items() and is_set(items, item_count) and @is_obeyed_by(items)
 }
 
 // The three conditions that are listed at `Rule.custom`.
