@@ -4,7 +4,7 @@ import graph { UnionFind }
 import ./cycles { Step, has_cycle, is_cycle, leads_to }
 import ./sets { is_set }
 
-part proofs/cycles
+part proofs/cycles, proofs/forest
 
 // Nodes are numbered from 0. `ends` has the two nodes of each item.
 pub type Forest { node_count: Size, ends: List<(Size, Size)> }

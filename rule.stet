@@ -34,10 +34,8 @@ pub fn Rule.quotas<Group: Key + Copy>(groups: [Group], quota: fn(Group) -> Quota
       == (is_set(items, groups.size) and is_within(groups, quota, items))
   }
 
-  quotas = Quotas.new(groups, quota)
-  spec made = quotas
-  rule = Rule { kind: :quotas(quotas) }
-  proof quotas_are_a_matroid(rule, made)
+  rule = Rule { kind: :quotas(Quotas.new(groups, quota)) }
+  proof rule.ready_made_is_matroid(groups.size)
   rule
 }
 
@@ -45,12 +43,14 @@ pub fn Rule.quotas<Group: Key + Copy>(groups: [Group], quota: fn(Group) -> Quota
 // have no direction. Two links between the same nodes are a cycle, and so is one from a node to
 // itself.
 pub fn Rule.acyclic<Node: Key + Copy>(links: [(Node, Node)]) -> Rule {
-  claim result.is_for(links.size)
+  claim result.is_for(links.size) and result.is_matroid(links.size)
   claim every items: List<Int> {
     result.permits(items, links.size) == (is_set(items, links.size) and not has_cycle(links, items))
   }
 
-  Rule { kind: :acyclic(Forest.new(links)) }
+  rule = Rule { kind: :acyclic(Forest.new(links)) }
+  proof rule.ready_made_is_matroid(links.size)
+  rule
 }
 
 // Your own rule. `allows` is a named function, or a call such as `fits(_, jobs)`. It's given the

@@ -1,29 +1,31 @@
-// Carries the facts about quotas over to a Rule that's made of them.
+// Carries the facts about quotas and forests over to a Rule that's made of them.
 
 part of rule
 
-proof fn quotas_are_a_matroid(rule: Rule, quotas: Quotas) {
-  require rule.kind is :quotas(inner) and identical(inner, quotas)
-  claim rule.is_matroid(quotas.item_count())
+pub proof fn Rule.ready_made_is_matroid(self, n: Int) {
+  claim if not @is_custom() and @is_for(n) { @is_matroid(n) }
 
-  n = quotas.item_count()
-  prove every small: List<Int> {
-    every large: List<Int> {
-      if rule.permits(large, n) and is_set(small, n) and (every item in small { large.has(item) }) {
-        rule.permits(small, n)
+  if not @is_custom() and @is_for(n) {
+    prove every small: List<Int> {
+      every large: List<Int> {
+        if @permits(large, n) and is_set(small, n) and (every item in small { large.has(item) }) {
+          @permits(small, n)
+        }
       }
+    } by {
+      if @kind is :quotas(quotas) { quotas.can_shrink(small, large) }
+      if @kind is :acyclic(forest) { forest.can_shrink(small, large) }
     }
-  } by {
-    quotas.can_shrink(small, large)
-  }
 
-  prove every small: List<Int> {
-    every large: List<Int> {
-      if rule.permits(small, n) and rule.permits(large, n) and small.size < large.size {
-        any item in large { rule.permits(small + [item], n) }
+    prove every small: List<Int> {
+      every large: List<Int> {
+        if @permits(small, n) and @permits(large, n) and small.size < large.size {
+          any item in large { @permits(small + [item], n) }
+        }
       }
+    } by {
+      if @kind is :quotas(quotas) { quotas.can_grow(small, large) }
+      if @kind is :acyclic(forest) { forest.can_grow(small, large) }
     }
-  } by {
-    quotas.can_grow(small, large)
   }
 }
