@@ -2,6 +2,7 @@
 // are made here.
 
 import ./rule { Rule }
+import ./sets { is_set }
 
 // An item can either be added as it is, or only in place of one of the chosen items that block it.
 // With the item, those make up a circuit. An item that's never allowed has no blockers.
@@ -16,12 +17,13 @@ pub fn Fit.is_stale(self, is_chosen: [Bool]) -> Bool {
   }
 }
 
-// `chosen` has to be allowed, and can't have `item` in it.
-pub fn find(rule: Rule, chosen: [Int], item: Int) -> Fit {
+// `n` is the number of items. The answer means nothing unless `chosen` is allowed.
+pub fn find(rule: Rule, chosen: [Int], item: Int, n: ProofOnly<Int>) -> Fit {
+  proved require rule.is_for(n) and is_set(chosen + [item], n)
   claim Rule.ask.calls.size <= 2 * chosen.size + 1
 
   if rule.allows_with(chosen, item) { return :free }
-  :blocked_by(rule.known_blockers(chosen, item) else search_for_blockers(rule, chosen, item))
+  :blocked_by(rule.known_blockers(chosen, item, n) else search_for_blockers(rule, chosen, item))
 }
 
 // Dropping some chosen items makes room just if one of them is a blocker. So halving finds a few

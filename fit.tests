@@ -3,16 +3,17 @@ fn obeys(items: [Int], rule: Rule) -> Bool { rule.allows(items) }
 // Chooses each item that fits, in turn. Each of the rest has to be blocked by just the items that
 // it could replace, whether the rule is asked directly or only tested.
 fn expect_true_blockers(rule: Rule, item_count: Size) {
+  n: ProofOnly<Int> = proof_only(item_count)
   var chosen = List<Int>(), blocked = List<Int>()
   for item in 0..item_count {
-    if find(rule, chosen, item) is :free { chosen.push(item) } else { blocked.push(item) }
+    if find(rule, chosen, item, n) is :free { chosen.push(item) } else { blocked.push(item) }
   }
 
   expect rule.allows(chosen)
   for item in blocked {
     expected = chosen.filter(out => rule.allows(chosen.filter(kept => kept != out) + [item]))
-    expect find(rule, chosen, item) == :blocked_by(expected)
-    expect find(Rule.custom(obeys(_, rule)), chosen, item) == :blocked_by(expected)
+    expect find(rule, chosen, item, n) == :blocked_by(expected)
+    expect find(Rule.custom(obeys(_, rule)), chosen, item, n) == :blocked_by(expected)
   }
 }
 

@@ -2,9 +2,9 @@
 
 import graph { UnionFind }
 import ./cycles { Step, has_cycle, is_cycle, leads_to }
-import ./sets { is_set }
+import ./sets { is_set, is_subset, same_items_same_sum }
 
-part proofs/cycles, proofs/forest
+part proofs/cycles, proofs/forest, proofs/trimming
 
 // Nodes are numbered from 0. `ends` has the two nodes of each item.
 pub type Forest { node_count: Size, ends: List<(Size, Size)> }
@@ -69,19 +69,60 @@ pub fn Forest.allows(self, items: [Int]) -> Bool {
 // For a link that would close a cycle, the chosen links on that cycle. They're what is left once
 // every dead end has been trimmed away.
 pub fn Forest.blockers(self, chosen: [Int], item: Int) -> List<Int> {
+  proved require is_set(chosen + [item], @item_count())
+  claim never panics
+  claim terminates
+  claim is_set(result, @item_count()) and is_subset(result, chosen)
+  claim if @is_forest(chosen) and not @is_forest(chosen + [item]) { @is_circuit(result, item) }
+
   // Each node keeps the xor of its neighbors, which is its only neighbor when it's a dead end.
   var degree = List.filled(@node_count, 0), neighbors = List.filled(@node_count, 0)
-  for link in chosen + [item] {
+  links = chosen + [item]
+  for at, link in links {
+    invariant degree.size == @node_count and neighbors.size == @node_count
+    invariant every node in 0..@node_count { degree[node] == @degree(links[..at], node) }
+    invariant every node in 0..@node_count { neighbors[node] == @neighbors(links[..at], node) }
+
     (from, to) = @ends[link]
+    prove links[..at + 1] == links[..at] + [link]
+    prove every node in 0..@node_count {
+      @degree(links[..at + 1], node) == @degree(links[..at], node) + @ends_at(link, node)
+    } by {
+      @degree_with(links[..at], link, node)
+    }
+
+    proof xor_in_any_order(neighbors[from], to, 0)
     degree[from] += 1
     degree[to] += 1
     neighbors[from] ^= to
     neighbors[to] ^= from
   }
 
+  spec var left = links
   for start in 0..@node_count {
+    invariant @is_tallied(left, degree, neighbors) and @is_trimmed(links, left)
+    invariant every done in 0..start { degree[done] != 1 }
+
     var node: Int = start
     while degree[node] == 1 {
+      invariant 0 <= node < @node_count
+      invariant @is_tallied(left, degree, neighbors) and @is_trimmed(links, left)
+      invariant every done in 0..=start { done == node or degree[done] != 1 }
+      decreases left.size
+
+      spec at = @link_at(left, node)
+      proof @dead_end_has_one_neighbor(left, node)
+      proof @trimming_keeps_cycles(links, left, node)
+      prove every each in 0..@node_count {
+        @degree(left.without(at), each) == @degree(left, each) - @ends_at(left[at], each)
+          and @neighbors(left.without(at), each)
+            == @neighbors(left, each) ^ @neighbor_by(left[at], each)
+      } by {
+        @degree_without(left, at, each)
+        @neighbors_without(left, at, each)
+      }
+
+      spec left = left.without(at)
       next = neighbors[node]
       degree[node] = 0
       degree[next] -= 1
@@ -90,7 +131,12 @@ pub fn Forest.blockers(self, chosen: [Int], item: Int) -> List<Int> {
     }
   }
 
-  chosen.filter(link => degree[@ends[link].0] > 0 and degree[@ends[link].1] > 0)
+  blockers = chosen.filter(link => degree[@ends[link].0] > 0 and degree[@ends[link].1] > 0)
+  proof if @is_forest(chosen) and not @is_forest(links) {
+    @what_is_left_is_a_circuit(chosen, item, left, blockers)
+  }
+
+  blockers
 }
 
 // The terms below are for claims, and are never compiled.
@@ -130,4 +176,10 @@ pub spec fn Forest.is_forest(self, items: [Int]) -> Bool {
   last = items.last() else return true
   rest = items[..items.size - 1]
   @is_forest(rest) and not @spans(rest, last)
+}
+
+// With the item, these links are a cycle and nothing more.
+pub spec fn Forest.is_circuit(self, blockers: [Int], item: Int) -> Bool {
+  not @is_forest(blockers + [item])
+    and every at in 0..blockers.size { @is_forest(blockers.without(at) + [item]) }
 }

@@ -1,5 +1,7 @@
 // The rule that each group of items has a quota, which is known as a partition matroid.
 
+import ./sets { is_set, is_subset }
+
 part proofs/quotas
 
 pub type Quota = Int where it >= 0
@@ -51,7 +53,14 @@ pub fn Quotas.allows(self, items: [Int]) -> Bool {
 
 // For an item whose group is full, the chosen items that it could replace.
 pub fn Quotas.blockers(self, chosen: [Int], item: Int) -> List<Int> {
-  chosen.filter(other => @group_of[other] == @group_of[item])
+  proved require is_set(chosen + [item], @item_count())
+  claim is_set(result, @item_count()) and is_subset(result, chosen)
+  claim if @are_met_by(chosen) and not @are_met_by(chosen + [item]) { @is_circuit(result, item) }
+
+  blockers = chosen.filter(other => @group_of[other] == @group_of[item])
+  prove @used(blockers, @group_of[item]) == @used(chosen, @group_of[item])
+  prove every group in 0..@quota_of.size { group == @group_of[item] or @used(blockers, group) == 0 }
+  blockers
 }
 
 // The terms below are for claims, and are never compiled.
@@ -79,4 +88,10 @@ spec fn Quotas.used(self, items: [Int], group: Int) -> Int {
 
 pub spec fn Quotas.are_met_by(self, items: [Int]) -> Bool {
   every group, quota in @quota_of { @used(items, group) <= quota }
+}
+
+// With the item, these are just one more than their group's quota.
+pub spec fn Quotas.is_circuit(self, blockers: [Int], item: Int) -> Bool {
+  not @are_met_by(blockers + [item])
+    and every at in 0..blockers.size { @are_met_by(blockers.without(at) + [item]) }
 }

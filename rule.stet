@@ -4,7 +4,7 @@
 import ./cycles { has_cycle }
 import ./forest { Forest }
 import ./quotas { Quota, Quotas, is_within }
-import ./sets { is_set }
+import ./sets { is_set, is_subset }
 
 part proofs/rule
 
@@ -87,7 +87,15 @@ internal fn Rule.allows_with(self, items: [Int], item: Int) -> Bool { @ask(items
 
 // For an item that can't be added to an allowed set, the items that it could replace. It's none for
 // a custom rule, which can only be tested.
-internal fn Rule.known_blockers(self, chosen: [Int], item: Int) -> List<Int>? {
+internal fn Rule.known_blockers(self, chosen: [Int], item: Int, n: ProofOnly<Int>) -> List<Int>? {
+  proved require @is_for(n) and is_set(chosen + [item], n)
+  claim if result is some(blockers) { is_subset(blockers, chosen) }
+  claim if result is some(blockers) and @permits(chosen, n) and not @permits(chosen + [item], n) {
+    @is_circuit(blockers, item, n)
+  } by {
+    if result is some(blockers) { @circuit_carries_over(chosen, blockers, item, n) }
+  }
+
   match @kind {
     :quotas(quotas) => quotas.blockers(chosen, item)
     :acyclic(forest) => forest.blockers(chosen, item)
@@ -156,4 +164,11 @@ pub spec fn Rule.can_grow(self, n: Int) -> Bool {
       }
     }
   }
+}
+
+// The item isn't allowed with all of these blockers, but is if any one of them is dropped.
+pub spec fn Rule.is_circuit(self, blockers: [Int], item: Int, n: Int) -> Bool {
+  is_set(blockers + [item], n)
+    and not @permits(blockers + [item], n)
+    and every at in 0..blockers.size { @permits(blockers.without(at) + [item], n) }
 }

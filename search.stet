@@ -6,6 +6,7 @@ import ./checker { Solution, total_weight }
 import ./fit
 import ./paths { Candidate, NotAMatroid, Paths }
 import ./rule { Rule }
+import ./sets { is_set }
 
 // The caller has to check the result, since it means nothing unless both rules are matroids.
 pub fn propose(weights: [Int], first: Rule, second: Rule) -> Solution fails NotAMatroid {
@@ -17,11 +18,15 @@ pub fn propose(weights: [Int], first: Rule, second: Rule) -> Solution fails NotA
 
   var is_chosen = List.filled(weights.size, false)
   var candidates = items_where(weights.size, item => weights[item] > 0).map(Candidate.new)
+  n: ProofOnly<Int> = proof_only(weights.size)
   loop {
+    invariant is_chosen.size == n
+    invariant every each in candidates { 0 <= each.item < n and not is_chosen[each.item] }
+
     chosen = items_where(weights.size, item => is_chosen[item])
     for edit each in candidates {
-      if each.first.is_stale(is_chosen) { each.first = fit.find(first, chosen, each.item) }
-      if each.second.is_stale(is_chosen) { each.second = fit.find(second, chosen, each.item) }
+      if each.first.is_stale(is_chosen) { each.first = fit.find(first, chosen, each.item, n) }
+      if each.second.is_stale(is_chosen) { each.second = fit.find(second, chosen, each.item, n) }
     }
 
     paths = Paths.search(weights, candidates)
@@ -40,6 +45,9 @@ pub fn propose(weights: [Int], first: Rule, second: Rule) -> Solution fails NotA
 }
 
 fn items_where(item_count: Size, matches: fn(Int) -> Bool) -> List<Int> {
+  claim is_set(result, item_count)
+  claim every item in 0..item_count { result.has(item) == matches(item) }
+
   List.filled_by(item_count, item => item).filter(matches)
 }
 

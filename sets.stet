@@ -3,3 +3,21 @@
 pub spec fn is_set(items: [Int], item_count: Int) -> Bool {
   items.all_distinct(item => item) and every item in items { 0 <= item < item_count }
 }
+
+pub spec fn is_subset(small: [Int], large: [Int]) -> Bool {
+  every item in small { large.has(item) }
+}
+
+pub proof fn same_items_same_sum(a: [Int], b: [Int], f: fn(Int) -> Int) {
+  require a.all_distinct(item => item), b.all_distinct(item => item)
+  require is_subset(a, b), is_subset(b, a)
+  decreases a.size
+  claim a.sum(f) == b.sum(f)
+
+  if a.last() is some(last) {
+    prove b.has(last)
+    if b.find(last) is some(at) { same_items_same_sum(a[..a.size - 1], b.without(at), f) }
+  } else {
+    prove if b.size > 0 { a.has(b[0]) }
+  }
+}

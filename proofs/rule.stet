@@ -29,3 +29,30 @@ pub proof fn Rule.ready_made_is_matroid(self, n: Int) {
     }
   }
 }
+
+proof fn Rule.circuit_carries_over(self, chosen: [Int], blockers: [Int], item: Int, n: Int) {
+  require not @is_custom(), @is_for(n), @permits(chosen, n), not @permits(chosen + [item], n)
+  require is_set(chosen + [item], n), is_set(blockers, n), is_subset(blockers, chosen)
+  require if @kind is :quotas(quotas) and quotas.are_met_by(chosen) {
+    quotas.are_met_by(chosen + [item]) or quotas.is_circuit(blockers, item)
+  }
+
+  require if @kind is :acyclic(forest) and forest.is_forest(chosen) {
+    forest.is_forest(chosen + [item]) or forest.is_circuit(blockers, item)
+  }
+
+  claim @is_circuit(blockers, item, n)
+
+  prove not chosen.has(item)
+  prove is_set(blockers + [item], n)
+
+  pigeonhole_in_range(chosen + [item], each => each, 0, n)
+  pigeonhole_in_range(blockers + [item], each => each, 0, n)
+  unfold @is_obeyed_by(chosen)
+  unfold @is_obeyed_by(chosen + [item])
+  unfold @is_obeyed_by(blockers + [item])
+  prove every at in 0..blockers.size { is_set(blockers.without(at) + [item], n) }
+  prove every at in 0..blockers.size { @is_obeyed_by(blockers.without(at) + [item]) } by {
+    unfold @is_obeyed_by(blockers.without(at) + [item])
+  }
+}
