@@ -1,8 +1,9 @@
 // Works out how an item could join the chosen set under one rule. All of the search's rule tests
 // are made here.
 
+import ./proofs/circuits { are_replaceable, range_has_no_blocker, replaceable_are_a_circuit }
 import ./rule { Rule }
-import ./sets { is_set }
+import ./sets { is_set, is_subset }
 
 // An item can either be added as it is, or only in place of one of the chosen items that block it.
 // With the item, those make up a circuit. An item that's never allowed has no blockers.
@@ -18,33 +19,82 @@ pub fn Fit.is_stale(self, is_chosen: [Bool]) -> Bool {
 }
 
 // `n` is the number of items. The answer means nothing unless `chosen` is allowed.
-pub fn find(rule: Rule, chosen: [Int], item: Int, n: ProofOnly<Int>) -> Fit {
+pub fn find(rule: Rule, chosen: [Int], item: Int, n: ProofOnly<Size>) -> Fit {
   proved require rule.is_for(n) and is_set(chosen + [item], n)
+  claim result.is_among(chosen)
+  claim if rule.is_matroid(n) and rule.permits(chosen, n) { result.is_true(rule, chosen, item, n) }
   claim Rule.ask.calls.size <= 2 * chosen.size + 1
 
   if rule.allows_with(chosen, item) { return :free }
-  :blocked_by(rule.known_blockers(chosen, item, n) else search_for_blockers(rule, chosen, item))
+  :blocked_by(rule.known_blockers(chosen, item, n) else search_for_blockers(rule, chosen, item, n))
 }
 
 // Dropping some chosen items makes room just if one of them is a blocker. So halving finds a few
 // blockers among many items in a few tests, and never takes more than two tests for each item.
-fn search_for_blockers(rule: Rule, chosen: [Int], item: Int) -> List<Int> {
+fn search_for_blockers(rule: Rule, chosen: [Int], item: Int, n: ProofOnly<Size>) -> List<Int> {
+  spec is_blocked =
+    rule.is_matroid(n) and rule.permits(chosen, n) and not rule.permits(chosen + [item], n)
+  proved require is_set(chosen + [item], n)
+  claim is_subset(result, chosen)
+  claim if is_blocked { rule.is_circuit(result, item, n) }
   claim Rule.ask.calls.size <= 2 * chosen.size
 
   var blockers = List<Int>(), ranges: List<(Int, Int)> = [(0, chosen.size)]
+  spec var done = 0
   while ranges.pop() is some((from, to)) {
-    invariant every (a, b) in ranges { 0 <= a <= b <= chosen.size }
+    invariant are_what_is_left(ranges, done, chosen.size)
+    invariant is_set(blockers, n) and is_subset(blockers, chosen[..done])
+    invariant if is_blocked { are_replaceable(rule, n, chosen, item, blockers, done) }
     invariant Rule.ask.calls.size + ranges.sum(((a, b)) => max(2 * (b - a) - 1, 0))
       <= 2 * chosen.size
+    decreases ranges.sum(((a, b)) => max(2 * (b - a) - 1, 1))
 
-    if from == to or not rule.allows_with(chosen[..from] + chosen[to..], item) { continue }
+    prove from == done
+    proof range_has_no_blocker(rule, n, chosen, item, from, to)
+    if from == to or not rule.allows_with(chosen[..from] + chosen[to..], item) {
+      prove every at in from..to { not blockers.has(chosen[at]) }
+      spec done = to
+      continue
+    }
+
     if to - from == 1 {
+      prove chosen.without(from) == chosen[..from] + chosen[to..]
+      prove not blockers.has(chosen[from])
       blockers.push(chosen[from])
+      spec done = to
     } else {
       middle = (from + to) / 2
       ranges.extend([(middle, to), (from, middle)])
     }
   }
 
+  proof if is_blocked { replaceable_are_a_circuit(rule, n, chosen, item, blockers) }
   blockers
+}
+
+// The terms below are for claims, and are never compiled.
+
+// From the last to the first, the ranges cover `done..size` with no gaps.
+spec fn are_what_is_left(ranges: [(Int, Int)], done: Int, size: Int) -> Bool {
+  0 <= done <= size
+    and (every (from, to) in ranges { 0 <= from <= to <= size })
+    and (every at in 1..ranges.size { ranges[at].1 == ranges[at - 1].0 })
+    and if ranges.last() is some(next) {
+      next.0 == done and ranges[0].1 == size
+    } else {
+      done == size
+    }
+}
+
+pub spec fn Fit.blockers(self) -> List<Int> {
+  if self is :blocked_by(blockers) { blockers } else { [] }
+}
+
+pub spec fn Fit.is_among(self, chosen: [Int]) -> Bool { is_subset(@blockers(), chosen) }
+
+pub spec fn Fit.is_true(self, rule: Rule, chosen: [Int], item: Int, n: Int) -> Bool {
+  match self {
+    :free => rule.permits(chosen + [item], n)
+    :blocked_by(blockers) => rule.is_circuit(blockers, item, n)
+  }
 }

@@ -3,7 +3,7 @@ fn obeys(items: [Int], rule: Rule) -> Bool { rule.allows(items) }
 // Chooses each item that fits, in turn. Each of the rest has to be blocked by just the items that
 // it could replace, whether the rule is asked directly or only tested.
 fn expect_true_blockers(rule: Rule, item_count: Size) {
-  n: ProofOnly<Int> = proof_only(item_count)
+  n: ProofOnly<Size> = proof_only(item_count)
   var chosen = List<Int>(), blocked = List<Int>()
   for item in 0..item_count {
     if find(rule, chosen, item, n) is :free { chosen.push(item) } else { blocked.push(item) }

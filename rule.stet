@@ -87,7 +87,7 @@ internal fn Rule.allows_with(self, items: [Int], item: Int) -> Bool { @ask(items
 
 // For an item that can't be added to an allowed set, the items that it could replace. It's none for
 // a custom rule, which can only be tested.
-internal fn Rule.known_blockers(self, chosen: [Int], item: Int, n: ProofOnly<Int>) -> List<Int>? {
+internal fn Rule.known_blockers(self, chosen: [Int], item: Int, n: ProofOnly<Size>) -> List<Int>? {
   proved require @is_for(n) and is_set(chosen + [item], n)
   claim if result is some(blockers) { is_subset(blockers, chosen) }
   claim if result is some(blockers) and @permits(chosen, n) and not @permits(chosen + [item], n) {

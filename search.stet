@@ -18,7 +18,7 @@ pub fn propose(weights: [Int], first: Rule, second: Rule) -> Solution fails NotA
 
   var is_chosen = List.filled(weights.size, false)
   var candidates = items_where(weights.size, item => weights[item] > 0).map(Candidate.new)
-  n: ProofOnly<Int> = proof_only(weights.size)
+  n: ProofOnly<Size> = proof_only(weights.size)
   loop {
     invariant is_chosen.size == n
     invariant every each in candidates { 0 <= each.item < n and not is_chosen[each.item] }

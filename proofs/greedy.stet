@@ -30,17 +30,6 @@ spec fn is_greedy(rule: Rule, weights: [Int], picks: [Int], seen: [Int]) -> Bool
     }
 }
 
-proof fn shrink(rule: Rule, n: Int, small: [Int], large: [Int]) {
-  require rule.can_shrink(n), rule.permits(large, n), is_set(small, n)
-  require every item in small { large.has(item) }
-  claim rule.permits(small, n)
-}
-
-proof fn grow(rule: Rule, n: Int, small: [Int], large: [Int]) {
-  require rule.can_grow(n), rule.permits(small, n), rule.permits(large, n), small.size < large.size
-  claim any item in large { rule.permits(small + [item], n) }
-}
-
 proof fn taking_stays_greedy(rule: Rule, weights: [Int], picks: [Int], order: [Int], at: Int) {
   require 0 <= at < order.size, is_heaviest_first(weights, order)
   require every item in 0..weights.size { order.has(item) }
@@ -57,7 +46,7 @@ proof fn taking_stays_greedy(rule: Rule, weights: [Int], picks: [Int], order: [I
     prove every item in order[..at] {
       if rule.permits(next + [item], n) { rule.permits(picks + [item], n) }
     } by {
-      shrink(rule, n, picks + [item], next + [item])
+      rule.shrink(n, picks + [item], next + [item])
     }
   }
 }
@@ -93,10 +82,10 @@ proof fn first_picks_outweigh(rule: Rule, weights: [Int], picks: [Int], seen: [I
   n = weights.size
   if other.size > 0 {
     k = min(other.size - 1, picks.size)
-    shrink(rule, n, picks[..k], picks)
-    grow(rule, n, picks[..k], other)
+    rule.shrink(n, picks[..k], picks)
+    rule.grow(n, picks[..k], other)
     if other.find_where(item => rule.permits(picks[..k] + [item], n)) is some(at) {
-      shrink(rule, n, other.without(at), other)
+      rule.shrink(n, other.without(at), other)
       first_picks_outweigh(rule, weights, picks, seen, other.without(at))
       prove weight_of(weights, other)
         == weight_of(weights, other.without(at)) + weight_at(weights, other[at])

@@ -1,8 +1,34 @@
-// Carries the facts about quotas and forests over to a Rule that's made of them.
+// Applies a matroid's conditions, and carries the facts about quotas and forests over to a Rule
+// that's made of them.
 
 part of rule
 
-pub proof fn Rule.ready_made_is_matroid(self, n: Int) {
+pub proof fn Rule.shrink(self, n: Size, small: [Int], large: [Int]) {
+  require @can_shrink(n), @permits(large, n), is_set(small, n), is_subset(small, large)
+  claim @permits(small, n)
+
+  // The condition is only about lists that code could hold.
+  pigeonhole(small, item => item, large)
+}
+
+pub proof fn Rule.grow(self, n: Size, small: [Int], large: [Int]) {
+  require @can_grow(n), @permits(small, n), @permits(large, n), small.size < large.size
+  claim any item in large { @permits(small + [item], n) }
+}
+
+// An item of the larger set that the smaller can take.
+pub spec fn Rule.addable(self, n: Size, small: [Int], large: [Int]) -> Int {
+  opaque
+
+  require @can_grow(n), @permits(small, n), @permits(large, n), small.size < large.size
+  claim large.has(result) and not small.has(result) and @permits(small + [result], n)
+
+  proof @grow(n, small, large)
+
+  large.first_where(item => @permits(small + [item], n)) else 0
+}
+
+pub proof fn Rule.ready_made_is_matroid(self, n: Size) {
   claim if not @is_custom() and @is_for(n) { @is_matroid(n) }
 
   if not @is_custom() and @is_for(n) {
@@ -30,7 +56,7 @@ pub proof fn Rule.ready_made_is_matroid(self, n: Int) {
   }
 }
 
-proof fn Rule.circuit_carries_over(self, chosen: [Int], blockers: [Int], item: Int, n: Int) {
+proof fn Rule.circuit_carries_over(self, chosen: [Int], blockers: [Int], item: Int, n: Size) {
   require not @is_custom(), @is_for(n), @permits(chosen, n), not @permits(chosen + [item], n)
   require is_set(chosen + [item], n), is_set(blockers, n), is_subset(blockers, chosen)
   require if @kind is :quotas(quotas) and quotas.are_met_by(chosen) {
