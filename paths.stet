@@ -44,13 +44,9 @@ pub fn Paths.search(weights: [Int], candidates: [Candidate]) -> Paths fails NotA
     if candidate.first is :free { paths.labels[candidate.item].cost = 0 }
   }
 
-  // Each pass extends every best path past one more candidate, and the last finds nothing new.
-  for _ in 0..=candidates.size {
-    if not paths.improve_all(weights, candidates) { return paths }
-  }
-
-  // A cycle of swaps gains weight, though the chosen set should be the heaviest of its size.
-  fail NotAMatroid {}
+  // Each pass extends every best path by a hop or more, and the last finds nothing new.
+  while paths.improve_all(weights, candidates) {}
+  paths
 }
 
 // Tries every edge once, and says whether any label changed.
@@ -76,9 +72,13 @@ fn Paths.improve_all(edit self, weights: [Int], candidates: [Candidate]) -> Bool
   is_changed
 }
 
-fn Paths.improve(edit self, from: Int, to: Int, cost: Int) -> Bool {
+fn Paths.improve(edit self, from: Int, to: Int, cost: Int) -> Bool fails NotAMatroid {
   label = Label { cost, hops: @labels[from].hops + 1, previous: from }
   if not label.is_better_than(@labels[to]) { return false }
+
+  // A path this long has an item twice. So a cycle of swaps gains weight, though the chosen set
+  // should be the heaviest of its size.
+  if label.hops >= @labels.size { fail NotAMatroid {} }
   @labels[to] = label
   true
 }

@@ -21,3 +21,11 @@ test "a best path that drops as many items as it adds is reported" {
   second = refusing([[1, 3]])
   expect matroid.heaviest([5, 6, 2, 6], first, second) fails NotAMatroid {}
 }
+
+// Each trip round the cycle gains so little that waiting for a cost to reach 0 would take years.
+test "a cycle of swaps that gains weight is reported at once" {
+  weights = [4, 5, 5, 3].map(extra => Int.max_value() / 2 + extra)
+  first = refusing([[0, 1], [0, 1, 2], [0, 1, 3]])
+  second = refusing([[1, 2], [0, 1, 2, 3]])
+  expect matroid.heaviest(weights, first, second) fails NotAMatroid {}
+}
