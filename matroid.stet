@@ -7,7 +7,7 @@ import ./checker { are_matroids, is_certified, is_unbeaten, is_well_formed }
 import ./paths
 import ./quotas
 import ./rule
-import ./search
+import ./search { is_ascending }
 
 pub type Rule = rule.Rule
 pub type Quota = quotas.Quota
@@ -29,6 +29,12 @@ pub fn heaviest(weights: [Int], first: Rule, second: Rule) -> Solution
     is_certified(weights, first, second, result)
       and is_unbeaten(weights, first, second, result.weight)
   }
+
+  claim if succeeds {
+    is_ascending(result.items) and every item in result.items { weights[item] > 0 }
+  }
+
+  claim Rule.ask.calls.size <= (weights.size + 1).power(3) + 2 * weights.size + 2
 
   first.check_item_count(:first, weights.size)
   second.check_item_count(:second, weights.size)

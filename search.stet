@@ -2,57 +2,152 @@
 // is then always the heaviest of its size, and the gains never rise, so the search can stop as soon
 // as no path gains anything.
 
-import ./checker { Solution, total_weight }
-import ./fit
+import ./checker { Solution, is_split, total_weight, weight_of }
+import ./exchange { Graph, is_free, is_listed }
+import ./fit { Fit }
 import ./paths { Candidate, NotAMatroid, Paths }
 import ./rule { Rule }
 import ./sets { is_set }
 
+part proofs/rounds
+
 // The caller has to check the result, since it means nothing unless both rules are matroids.
 pub fn propose(weights: [Int], first: Rule, second: Rule) -> Solution fails NotAMatroid {
   proved require first.is_for(weights.size) and second.is_for(weights.size)
+  claim if succeeds { is_tidy(weights, result) }
 
   // There are at most n + 1 rounds. In each, c candidates are tested against k chosen items under
   // two rules, which takes at most 2c(2k + 1) tests, where c + k is at most n.
-  tested claim Rule.ask.calls.size <= (weights.size + 1).power(3)
+  claim Rule.ask.calls.size <= (weights.size + 1).power(3)
 
   var is_chosen = List.filled(weights.size, false)
   var candidates = items_where(weights.size, item => weights[item] > 0).map(Candidate.new)
-  n: ProofOnly<Size> = proof_only(weights.size)
+  spec var rounds = 0
   loop {
-    invariant is_chosen.size == n
-    invariant every each in candidates { 0 <= each.item < n and not is_chosen[each.item] }
+    invariant are_candidates(weights, is_chosen, candidates)
+    invariant rounds == is_chosen.count(each => each)
+    invariant Rule.ask.calls.size <= rounds * (weights.size + 1) * (weights.size + 1)
+    decreases weights.size - rounds
 
     chosen = items_where(weights.size, item => is_chosen[item])
-    for edit each in candidates {
-      if each.first.is_stale(is_chosen) { each.first = fit.find(first, chosen, each.item, n) }
-      if each.second.is_stale(is_chosen) { each.second = fit.find(second, chosen, each.item, n) }
-    }
-
-    paths = Paths.search(weights, candidates)
+    proof round_is_cheap(weights, is_chosen, candidates, chosen)
+    refresh(edit candidates, first, second, chosen, is_chosen)
+    spec graph = graph_of(weights, is_chosen, candidates)
+    paths = Paths.search(weights, candidates, proof_only(graph))
     path = paths.best(weights, candidates) else return solution(weights, chosen, paths)
 
     // A path that drops as many items as it adds would gain without growing the set. Refusing it
     // keeps the number of rounds within the number of items, whatever the rules say.
     if path.size % 2 == 0 { fail NotAMatroid {} }
-    for item in path {
-      if is_chosen[item] { candidates.push(Candidate.new(item)) }
-      is_chosen[item] = not is_chosen[item]
-    }
-
-    candidates.retain(each => not is_chosen[each.item])
+    proof path_alternates(paths, path)
+    apply(path, edit is_chosen, edit candidates, proof_only(weights))
+    spec rounds += 1
   }
 }
 
+// Works out each fit that may have changed since the last round.
+fn refresh(
+  edit candidates: List<Candidate>,
+  first: Rule,
+  second: Rule,
+  chosen: [Int],
+  is_chosen: [Bool],
+) {
+  spec tests_each = 2 * (2 * chosen.size + 1)
+  proved require first.is_for(is_chosen.size) and second.is_for(is_chosen.size)
+  proved require lists(chosen, is_chosen)
+  proved require every each in candidates { is_sound(each, is_chosen) }
+  claim candidates.size == (old candidates).size
+  claim every at, each in candidates {
+    each.item == (old candidates)[at].item and is_fresh(each, chosen)
+  }
+
+  claim Rule.ask.calls.size <= candidates.size * tests_each
+
+  n: ProofOnly<Size> = proof_only(is_chosen.size)
+  for at, edit each in candidates {
+    invariant every done in 0..at {
+      candidates[done].item == (old candidates)[done].item and is_fresh(candidates[done], chosen)
+    }
+
+    invariant Rule.ask.calls.size <= at * tests_each
+
+    if each.first.is_stale(is_chosen) { each.first = fit.find(first, chosen, each.item, n) }
+    if each.second.is_stale(is_chosen) { each.second = fit.find(second, chosen, each.item, n) }
+  }
+}
+
+// Adds the path's candidates to the set, and makes candidates of its chosen items.
+fn apply(
+  path: [Int],
+  edit is_chosen: List<Bool>,
+  edit candidates: List<Candidate>,
+  weights: ProofOnly<List<Int>>,
+) {
+  proved require are_candidates(weights, is_chosen, candidates)
+  proved require alternates(path, weights, is_chosen) and path.size % 2 == 1
+  claim are_candidates(weights, is_chosen, candidates)
+  claim every item, is_in in is_chosen { is_in == ((old is_chosen)[item] != path.has(item)) }
+  claim is_chosen.count(each => each) == (old is_chosen).count(each => each) + 1
+
+  for at, item in path {
+    invariant is_chosen.size == weights.size
+    invariant every other, is_in in is_chosen {
+      is_in == ((old is_chosen)[other] != path[..at].has(other))
+    }
+
+    invariant is_chosen.count(each => each) == (old is_chosen).count(each => each) + at % 2
+    invariant candidates.all_distinct(each => each.item)
+    invariant every each in candidates {
+      (old candidates).has(each)
+        or (each.first is :free
+          and each.second is :free
+          and path[..at].has(each.item)
+          and (old is_chosen)[each.item])
+    }
+
+    invariant every other, weight in weights {
+      weight <= 0 or is_chosen[other] or is_listed(candidates, other)
+    }
+
+    prove not path[..at].has(item)
+    if is_chosen[item] { candidates.push(Candidate.new(item)) }
+    is_chosen[item] = not is_chosen[item]
+  }
+
+  candidates.retain(each => not is_chosen[each.item])
+}
+
 fn items_where(item_count: Size, matches: fn(Int) -> Bool) -> List<Int> {
-  claim is_set(result, item_count)
+  claim is_set(result, item_count) and is_ascending(result)
   claim every item in 0..item_count { result.has(item) == matches(item) }
 
   List.filled_by(item_count, item => item).filter(matches)
 }
 
 fn solution(weights: [Int], chosen: [Int], paths: Paths) -> Solution {
+  proved require paths.graph.weights == weights and is_set(chosen, weights.size)
+  claim never panics
+  claim result.items == chosen and result.weight == weight_of(weights, chosen)
+  claim is_split(weights, result.first_weights, result.second_weights)
+  claim every item, part in result.first_weights { part == paths.cost(item) }
+
   first_weights = paths.first_weights()
   second_weights = List.filled_by(weights.size, item => weights[item] - first_weights[item])
   Solution { items: chosen, weight: total_weight(weights, chosen), first_weights, second_weights }
+}
+
+// The terms below are for claims, and are never compiled.
+
+pub spec fn is_ascending(items: [Int]) -> Bool {
+  every at in 1..items.size { items[at - 1] < items[at] }
+}
+
+// All that's true of a proposal whatever the rules say.
+pub spec fn is_tidy(weights: [Int], solution: Solution) -> Bool {
+  is_set(solution.items, weights.size)
+    and is_ascending(solution.items)
+    and (every item in solution.items { weights[item] > 0 })
+    and solution.weight == weight_of(weights, solution.items)
+    and is_split(weights, solution.first_weights, solution.second_weights)
 }
