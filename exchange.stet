@@ -9,6 +9,9 @@ pub spec data Graph {
   is_chosen: List<Bool>,
   first: List<Fit>,
   second: List<Fit>,
+  // The last round's parts of the weights under the first rule. With two matroids, no path to an
+  // item costs less than its part.
+  floor: List<Int>,
 }
 
 pub spec fn Graph.size(self) -> Int { @weights.size }
@@ -41,6 +44,22 @@ pub spec fn Graph.length(self, from: Int, to: Int) -> Int {
 // The cost of a path that starts at this item.
 pub spec fn Graph.start_cost(self, item: Int) -> Int {
   if is_free(@first, item) { 0 } else { max(@weight(item), 0) }
+}
+
+// No start and no edge undercuts these parts.
+pub spec fn Graph.is_floor(self, parts: [Int]) -> Bool {
+  parts.size == @size()
+    and (every item, part in parts { 0 <= part <= @start_cost(item) })
+    and every from in 0..@size() {
+      every to in 0..@size() {
+        not @leads(from, to) or parts[to] <= parts[from] + @length(from, to)
+      }
+    }
+}
+
+pub spec fn Graph.has_floor(self) -> Bool {
+  opaque
+  @is_floor(@floor)
 }
 
 pub spec fn Graph.is_valid(self) -> Bool {

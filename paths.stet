@@ -37,6 +37,7 @@ fn Label.is_better_than(self, other: Label) -> Bool { (@cost, @hops) < (other.co
 
 pub type Paths { labels: List<Label>, pub readonly graph: ProofOnly<Graph> }
   claim are_labels_of(@labels, @graph)
+  claim if @graph.has_floor() { are_above_floor(@labels, @graph) }
 
 // Each cost stays between 0 and its item's weight, or at 0 for an item of no positive weight, so
 // nothing here can overflow.
@@ -46,6 +47,7 @@ pub fn Paths.search(weights: [Int], candidates: [Candidate], graph: ProofOnly<Gr
   claim never panics
   claim terminates
   claim if succeeds { identical(result.graph, graph) and result.is_settled() }
+  claim if graph.has_floor() { succeeds }
 
   // Starting at any item for the cost of its weight never leads to a gain. It only gives a part to
   // the items that no real path reaches more cheaply.
@@ -67,6 +69,7 @@ pub fn Paths.search(weights: [Int], candidates: [Candidate], graph: ProofOnly<Gr
   }
 
   prove every item, label in labels { label.cost == graph.start_cost(item) }
+  proof starts_are_above_floor(labels, graph)
 
   // Each pass extends every best path by a hop or more, and the last finds nothing new.
   var paths = Paths { labels, graph }
@@ -91,6 +94,7 @@ fn Paths.improve_all(
   proved require @graph.is_of(weights, candidates) and @is_settled_below(passes)
   claim never panics
   claim identical(@graph, old @graph)
+  claim if @graph.has_floor() { succeeds }
   claim if succeeds {
     if result { @is_settled_below(passes + 1) and passes < weights.size } else { @is_settled() }
   }
@@ -122,6 +126,9 @@ fn Paths.improve_all(
         invariant every to in blockers[..done] { @is_tried(item, to, passes, is_changed) }
         invariant gain == weights[item] - @cost(item)
 
+        proof @costs_are_above_floor()
+        prove @graph.leads(item, blocker)
+
         // These swaps would gain weight without adding an item, so they'd have been made already.
         if gain > weights[blocker] { fail NotAMatroid {} }
         if @improve(item, blocker, weights[blocker] - gain, passes) { is_changed = true }
@@ -139,6 +146,7 @@ fn Paths.improve(edit self, from: Int, to: Int, cost: Int, passes: ProofOnly<Int
   proved require 0 <= cost == @cost(from) + @graph.length(from, to)
   claim never panics
   claim identical(@graph, old @graph) and @cost(from) == old @cost(from)
+  claim if @graph.has_floor() { succeeds }
   claim if succeeds { @is_settled_below(passes) and @is_relaxed(from, to) }
   claim if succeeds {
     if result {
@@ -151,6 +159,9 @@ fn Paths.improve(edit self, from: Int, to: Int, cost: Int, passes: ProofOnly<Int
   proof @graph.edge_changes_sides(from, to)
   label = Label { cost, hops: @labels[from].hops + 1, previous: from }
   if not label.is_better_than(@labels[to]) { return false }
+  proof if @graph.has_floor() {
+    improving_stays_above_floor(@labels, @graph, from, to, label)
+  }
 
   // A path this long has an item twice. So a cycle of swaps gains weight, though the chosen set
   // should be the heaviest of its size.

@@ -32,7 +32,7 @@ pub fn propose(weights: [Int], first: Rule, second: Rule) -> Solution fails NotA
     chosen = items_where(weights.size, item => is_chosen[item])
     proof round_is_cheap(weights, is_chosen, candidates, chosen)
     refresh(edit candidates, first, second, chosen, is_chosen)
-    spec graph = graph_of(weights, is_chosen, candidates)
+    spec graph = graph_of(weights, is_chosen, candidates, [])
     paths = Paths.search(weights, candidates, proof_only(graph))
     path = paths.best(weights, candidates) else return solution(weights, chosen, paths)
 

@@ -67,3 +67,88 @@ proof fn Paths.every_edge_is_tried(
     }
   }
 }
+
+// Measured from the floor, no edge lowers a cost, so each label on a path is below the next.
+spec fn is_below(labels: [Label], floor: [Int], a: Int, b: Int) -> Bool {
+  0 <= a < labels.size
+    and 0 <= b < labels.size
+    and labels.size == floor.size
+    and not is_no_worse(
+      labels[b].cost - floor[b],
+      labels[b].hops,
+      labels[a].cost - floor[a],
+      labels[a].hops,
+    )
+}
+
+spec fn count_below(labels: [Label], floor: [Int], item: Int) -> Int {
+  range_list(0, labels.size).count(other => is_below(labels, floor, other, item))
+}
+
+// A path has no more hops than there are labels below its end, so it has no item twice.
+spec fn are_above_floor(labels: [Label], graph: Graph) -> Bool {
+  opaque
+  labels.size == graph.floor.size and every item, label in labels {
+    label.cost >= graph.floor[item] and label.hops <= count_below(labels, graph.floor, item)
+  }
+}
+
+proof fn starts_are_above_floor(labels: [Label], graph: Graph) {
+  require labels.size == graph.size()
+  require every item, label in labels { label.cost == graph.start_cost(item) and label.hops == 0 }
+  claim if graph.has_floor() { are_above_floor(labels, graph) }
+
+  unfold graph.has_floor()
+  unfold are_above_floor(labels, graph)
+}
+
+pub proof fn Paths.costs_are_above_floor(self) {
+  claim if @graph.has_floor() {
+    @graph.is_floor(@graph.floor) and every item, part in @graph.floor { part <= @cost(item) }
+  }
+
+  unfold @graph.has_floor()
+  unfold are_above_floor(@labels, @graph)
+}
+
+proof fn count_is_larger(items: [Int], at: Int, fewer: fn(Int) -> Bool, more: fn(Int) -> Bool) {
+  require 0 <= at < items.size, more(items[at]), not fewer(items[at])
+  require every item in items { more(item) or not fewer(item) }
+  claim items.count(fewer) < items.count(more)
+
+  prove items.without(at).count(fewer) <= items.without(at).count(more)
+}
+
+proof fn improving_stays_above_floor(
+  labels: [Label],
+  graph: Graph,
+  from: Int,
+  to: Int,
+  label: Label,
+) {
+  require graph.has_floor(), are_above_floor(labels, graph), graph.leads(from, to)
+  require labels.size == graph.size(), 0 <= from < labels.size, 0 <= to < labels.size, from != to
+  require label.cost == labels[from].cost + graph.length(from, to),
+    label.hops == labels[from].hops + 1
+  require not is_no_worse(labels[to].cost, labels[to].hops, label.cost, label.hops)
+  claim label.hops < labels.size and are_above_floor(labels.with_item_at(to, label), graph)
+
+  floor = graph.floor
+  next = labels.with_item_at(to, label)
+  items = range_list(0, labels.size)
+  unfold graph.has_floor()
+  unfold are_above_floor(labels, graph)
+  prove floor[to] <= floor[from] + graph.length(from, to)
+  count_is_larger(
+    items,
+    from,
+    other => is_below(labels, floor, other, from),
+    other => is_below(next, floor, other, to),
+  )
+  count_is_larger(items, to, other => is_below(next, floor, other, to), _ => true)
+  prove every item in 0..labels.size {
+    item == to or count_below(labels, floor, item) <= count_below(next, floor, item)
+  }
+
+  unfold are_above_floor(next, graph)
+}

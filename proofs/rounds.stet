@@ -47,7 +47,12 @@ spec fn fits_of(n: Int, candidates: [Candidate], is_first: Bool) -> List<Fit> {
     .with_item_at(last.item, if is_first { last.first } else { last.second })
 }
 
-spec fn graph_of(weights: [Int], is_chosen: [Bool], candidates: [Candidate]) -> Graph {
+spec fn graph_of(
+  weights: [Int],
+  is_chosen: [Bool],
+  candidates: [Candidate],
+  floor: [Int],
+) -> Graph {
   opaque
 
   require are_candidates(weights, is_chosen, candidates)
@@ -56,13 +61,16 @@ spec fn graph_of(weights: [Int], is_chosen: [Bool], candidates: [Candidate]) -> 
       and every blocker in each.second.blockers() { is_chosen[blocker] }
   }
 
-  claim result.is_of(weights, candidates) and result.is_chosen == is_chosen
+  claim result.is_of(weights, candidates)
+    and result.is_chosen == is_chosen
+    and result.floor == floor
 
   Graph {
     weights,
     is_chosen,
     first: fits_of(weights.size, candidates, true),
     second: fits_of(weights.size, candidates, false),
+    floor,
   }
 }
 
