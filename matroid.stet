@@ -7,7 +7,7 @@ import ./checker { are_matroids, is_certified, is_unbeaten, is_well_formed }
 import ./paths
 import ./quotas
 import ./rule
-import ./search { is_ascending }
+import ./search { is_ascending, outweighs_smaller_sets }
 
 pub type Rule = rule.Rule
 pub type Quota = quotas.Quota
@@ -25,10 +25,16 @@ pub type NotAMatroid = paths.NotAMatroid
 pub fn heaviest(weights: [Int], first: Rule, second: Rule) -> Solution
     fails WrongItemCount | NotAMatroid {
   claim if succeeds { is_well_formed(weights, first, second, result) }
-  claim if succeeds and are_matroids(weights, first, second) {
-    is_certified(weights, first, second, result)
+  claim if first.is_for(weights.size)
+      and second.is_for(weights.size)
+      and are_matroids(weights, first, second) {
+    succeeds
+      and is_certified(weights, first, second, result)
       and is_unbeaten(weights, first, second, result.weight)
+      and outweighs_smaller_sets(weights, first, second, result.items)
   }
+
+  claim (fails WrongItemCount) == not (first.is_for(weights.size) and second.is_for(weights.size))
 
   claim if succeeds {
     is_ascending(result.items) and every item in result.items { weights[item] > 0 }

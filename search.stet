@@ -2,19 +2,31 @@
 // is then always the heaviest of its size, and the gains never rise, so the search can stop as soon
 // as no path gains anything.
 
-import ./checker { Solution, is_split, total_weight, weight_of }
-import ./exchange { Graph, is_free, is_listed }
+import ./checker {
+  Solution, are_matroids, is_best_under, is_certified, is_split, total_weight, weight_of,
+}
+import ./exchange { Graph, blocks, is_free, is_listed }
 import ./fit { Fit }
 import ./paths { Candidate, NotAMatroid, Paths }
+import ./proofs/chains { chain_stays_optimal, is_chain, is_swap }
+import ./proofs/swaps {
+  gains_nothing, is_optimal, locally_optimal_is_optimal, optimal_gains_nothing,
+  optimal_has_nothing_negative, optimal_is_unbeaten, part_of,
+}
 import ./rule { Rule }
 import ./sets { is_set }
 
-part proofs/rounds
+part proofs/course, proofs/rounds
 
 // The caller has to check the result, since it means nothing unless both rules are matroids.
 pub fn propose(weights: [Int], first: Rule, second: Rule) -> Solution fails NotAMatroid {
   proved require first.is_for(weights.size) and second.is_for(weights.size)
   claim if succeeds { is_tidy(weights, result) }
+  claim if are_matroids(weights, first, second) {
+    succeeds
+      and is_certified(weights, first, second, result)
+      and outweighs_smaller_sets(weights, first, second, result.items)
+  }
 
   // There are at most n + 1 rounds. In each, c candidates are tested against k chosen items under
   // two rules, which takes at most 2c(2k + 1) tests, where c + k is at most n.
@@ -22,27 +34,62 @@ pub fn propose(weights: [Int], first: Rule, second: Rule) -> Solution fails NotA
 
   var is_chosen = List.filled(weights.size, false)
   var candidates = items_where(weights.size, item => weights[item] > 0).map(Candidate.new)
-  spec var rounds = 0
+  spec is_promised = are_matroids(weights, first, second)
+  spec var rounds = 0, floor = weights.map(_ => 0), toll = Int.max_value()
+  prove members(is_chosen) == []
+  proof if is_promised { starts_on_course(weights, first, second, floor) }
   loop {
     invariant are_candidates(weights, is_chosen, candidates)
     invariant rounds == is_chosen.count(each => each)
-    invariant Rule.ask.calls.size <= rounds * (weights.size + 1) * (weights.size + 1)
+    invariant Rule.ask.calls.size <= budget(weights.size, rounds)
+    invariant if is_promised {
+      toll > 0
+        and is_on_course(weights, first, second, members(is_chosen), floor, toll)
+        and every each in candidates { has_true_blockers(each, first, second, weights.size) }
+    }
+
     decreases weights.size - rounds
 
-    chosen = items_where(weights.size, item => is_chosen[item])
-    proof round_is_cheap(weights, is_chosen, candidates, chosen)
-    refresh(edit candidates, first, second, chosen, is_chosen)
-    spec graph = graph_of(weights, is_chosen, candidates, [])
+    chosen = chosen_items(is_chosen)
+    proof round_is_cheap(weights, is_chosen, candidates, chosen, rounds)
+    refresh(edit candidates, first, second, chosen, is_chosen, proof_only(weights))
+    spec graph = graph_of(weights, is_chosen, candidates, chosen, floor)
+    proof if is_promised {
+      graph_is_true(graph, weights, first, second, chosen, candidates)
+      on_course_is_balanced(graph, first, second, chosen, toll)
+    }
+
     paths = Paths.search(weights, candidates, proof_only(graph))
-    path = paths.best(weights, candidates) else return solution(weights, chosen, paths)
+    path = paths.best(weights, candidates) else {
+      best = solution(weights, chosen, paths)
+      proof if is_promised {
+        no_gain_is_certified(paths, first, second, best)
+        on_course_is_smallest(weights, first, second, chosen, floor, toll)
+      }
+
+      return best
+    }
 
     // A path that drops as many items as it adds would gain without growing the set. Refusing it
     // keeps the number of rounds within the number of items, whatever the rules say.
+    proof if is_promised { path_starts_free(paths, path, toll) }
     if path.size % 2 == 0 { fail NotAMatroid {} }
     proof path_alternates(paths, path)
     apply(path, edit is_chosen, edit candidates, proof_only(weights))
+    proof if is_promised {
+      path_stays_on_course(paths, first, second, chosen, path, toll, members(is_chosen))
+    }
+
+    spec floor = next_floor(paths, toll - paths.gain_at(path[0]))
+    spec toll = paths.gain_at(path[0])
     spec rounds += 1
   }
+}
+
+fn chosen_items(is_chosen: [Bool]) -> List<Int> {
+  claim result == members(is_chosen) and is_ascending(result)
+
+  items_where(is_chosen.size, item => is_chosen[item])
 }
 
 // Works out each fit that may have changed since the last round.
@@ -52,22 +99,34 @@ fn refresh(
   second: Rule,
   chosen: [Int],
   is_chosen: [Bool],
+  weights: ProofOnly<List<Int>>,
 ) {
   spec tests_each = 2 * (2 * chosen.size + 1)
+  spec is_promised = first.is_matroid(is_chosen.size)
+    and second.is_matroid(is_chosen.size)
+    and first.permits(chosen, is_chosen.size)
+    and second.permits(chosen, is_chosen.size)
+    and every each in old candidates { has_true_blockers(each, first, second, is_chosen.size) }
   proved require first.is_for(is_chosen.size) and second.is_for(is_chosen.size)
   proved require lists(chosen, is_chosen)
-  proved require every each in candidates { is_sound(each, is_chosen) }
-  claim candidates.size == (old candidates).size
-  claim every at, each in candidates {
-    each.item == (old candidates)[at].item and is_fresh(each, chosen)
+  proved require are_candidates(weights, is_chosen, candidates)
+  claim are_candidates(weights, is_chosen, candidates)
+  claim every each in candidates { is_fresh(each, chosen) }
+
+  claim if is_promised {
+    every each in candidates { is_true(each, first, second, chosen, is_chosen.size) }
   }
 
-  claim Rule.ask.calls.size <= candidates.size * tests_each
+  claim Rule.ask.calls.size <= (old candidates).size * tests_each
 
   n: ProofOnly<Size> = proof_only(is_chosen.size)
   for at, edit each in candidates {
     invariant every done in 0..at {
       candidates[done].item == (old candidates)[done].item and is_fresh(candidates[done], chosen)
+    }
+
+    invariant if is_promised {
+      every done in 0..at { is_true(candidates[done], first, second, chosen, n) }
     }
 
     invariant Rule.ask.calls.size <= at * tests_each
@@ -87,6 +146,10 @@ fn apply(
   proved require are_candidates(weights, is_chosen, candidates)
   proved require alternates(path, weights, is_chosen) and path.size % 2 == 1
   claim are_candidates(weights, is_chosen, candidates)
+  claim every each in candidates {
+    (old candidates).has(each) or (each.first is :free and each.second is :free)
+  }
+
   claim every item, is_in in is_chosen { is_in == ((old is_chosen)[item] != path.has(item)) }
   claim is_chosen.count(each => each) == (old is_chosen).count(each => each) + 1
 
@@ -121,6 +184,7 @@ fn apply(
 fn items_where(item_count: Size, matches: fn(Int) -> Bool) -> List<Int> {
   claim is_set(result, item_count) and is_ascending(result)
   claim every item in 0..item_count { result.has(item) == matches(item) }
+  claim result == range_list(0, item_count).filter(matches)
 
   List.filled_by(item_count, item => item).filter(matches)
 }
@@ -150,4 +214,22 @@ pub spec fn is_tidy(weights: [Int], solution: Solution) -> Bool {
     and (every item in solution.items { weights[item] > 0 })
     and solution.weight == weight_of(weights, solution.items)
     and is_split(weights, solution.first_weights, solution.second_weights)
+}
+
+// Every set that obeys both rules with fewer items is lighter than these.
+pub spec fn outweighs_smaller_sets(
+  weights: [Int],
+  first: Rule,
+  second: Rule,
+  items: [Int],
+) -> Bool {
+  opaque
+
+  every other: List<Int> {
+    if first.permits(other, weights.size)
+        and second.permits(other, weights.size)
+        and other.size < items.size {
+      weight_of(weights, other) < weight_of(weights, items)
+    }
+  }
 }

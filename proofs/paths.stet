@@ -111,6 +111,16 @@ pub proof fn Paths.costs_are_above_floor(self) {
   unfold are_above_floor(@labels, @graph)
 }
 
+pub proof fn Paths.costs_are_a_floor(self) {
+  require @is_settled()
+  claim every item in 0..@graph.size() { 0 <= @cost(item) <= @graph.start_cost(item) }
+  claim every from in 0..@graph.size() {
+    every to in 0..@graph.size() {
+      not @graph.leads(from, to) or @cost(to) <= @cost(from) + @graph.length(from, to)
+    }
+  }
+}
+
 proof fn count_is_larger(items: [Int], at: Int, fewer: fn(Int) -> Bool, more: fn(Int) -> Bool) {
   require 0 <= at < items.size, more(items[at]), not fewer(items[at])
   require every item in items { more(item) or not fewer(item) }

@@ -6,6 +6,26 @@ spec fn lists(chosen: [Int], is_chosen: [Bool]) -> Bool {
   is_set(chosen, is_chosen.size) and every item, is_in in is_chosen { is_in == chosen.has(item) }
 }
 
+spec fn members(is_chosen: [Bool]) -> List<Int> {
+  opaque
+
+  claim lists(result, is_chosen)
+
+  range_list(0, is_chosen.size).filter(item => is_chosen.get(item) else false)
+}
+
+// A circuit stays one whatever is chosen, so this outlasts the round.
+spec fn has_true_blockers(candidate: Candidate, first: Rule, second: Rule, n: Int) -> Bool {
+  (candidate.first is :free or first.is_circuit(candidate.first.blockers(), candidate.item, n))
+    and (candidate.second is :free
+      or second.is_circuit(candidate.second.blockers(), candidate.item, n))
+}
+
+spec fn is_true(candidate: Candidate, first: Rule, second: Rule, chosen: [Int], n: Int) -> Bool {
+  candidate.first.is_true(first, chosen, candidate.item, n)
+    and candidate.second.is_true(second, chosen, candidate.item, n)
+}
+
 spec fn is_sound(candidate: Candidate, is_chosen: [Bool]) -> Bool {
   0 <= candidate.item < is_chosen.size
     and not is_chosen[candidate.item]
@@ -19,6 +39,8 @@ spec fn is_fresh(candidate: Candidate, chosen: [Int]) -> Bool {
 
 // Each item of positive weight is either chosen or a candidate, and no other item is.
 spec fn are_candidates(weights: [Int], is_chosen: [Bool], candidates: [Candidate]) -> Bool {
+  opaque
+
   is_chosen.size == weights.size
     and candidates.all_distinct(each => each.item)
     and (every each in candidates { is_sound(each, is_chosen) and weights[each.item] > 0 })
@@ -51,15 +73,13 @@ spec fn graph_of(
   weights: [Int],
   is_chosen: [Bool],
   candidates: [Candidate],
+  chosen: [Int],
   floor: [Int],
 ) -> Graph {
   opaque
 
   require are_candidates(weights, is_chosen, candidates)
-  require every each in candidates {
-    (every blocker in each.first.blockers() { is_chosen[blocker] })
-      and every blocker in each.second.blockers() { is_chosen[blocker] }
-  }
+  require lists(chosen, is_chosen), every each in candidates { is_fresh(each, chosen) }
 
   claim result.is_of(weights, candidates)
     and result.is_chosen == is_chosen
@@ -76,6 +96,8 @@ spec fn graph_of(
 
 // The path has no item twice, and every second item is a chosen one.
 spec fn alternates(path: [Int], weights: [Int], is_chosen: [Bool]) -> Bool {
+  opaque
+
   is_set(path, weights.size)
     and is_chosen.size == weights.size
     and every at, item in path { weights[item] > 0 and is_chosen[item] == (at % 2 == 1) }
@@ -107,9 +129,30 @@ proof fn path_alternates(paths: Paths, path: [Int]) {
   }
 }
 
-proof fn round_is_cheap(weights: [Int], is_chosen: [Bool], candidates: [Candidate], chosen: [Int]) {
+// How many rule tests this many rounds may make.
+spec fn budget(n: Int, rounds: Int) -> Int {
+  opaque
+
+  claim if rounds == 0 { result == 0 }
+
+  rounds * (n + 1) * (n + 1)
+}
+
+proof fn round_is_cheap(
+  weights: [Int],
+  is_chosen: [Bool],
+  candidates: [Candidate],
+  chosen: [Int],
+  rounds: Int,
+) {
   require are_candidates(weights, is_chosen, candidates), lists(chosen, is_chosen)
-  claim candidates.size * (2 * (2 * chosen.size + 1)) <= (weights.size + 1) * (weights.size + 1)
+  require 0 <= rounds <= weights.size
+  claim budget(weights.size, rounds) + candidates.size * (2 * (2 * chosen.size + 1))
+    <= budget(weights.size, rounds + 1)
+  claim budget(weights.size, rounds + 1) <= (weights.size + 1).power(3)
+
+  unfold budget(weights.size, rounds)
+  unfold budget(weights.size, rounds + 1)
 
   items = candidates.map(each => each.item) + chosen
   prove is_set(items, weights.size)
