@@ -56,6 +56,10 @@ pub fn check(weights: [Int], first: Rule, second: Rule, solution: Solution)
     certified_is_unbeaten(weights, first, second, solution)
   }
 
+  claim if is_set(solution.items, weights.size) and adds_up(weights, solution) {
+    succeeds or fails WrongItemCount | Flaw.not_allowed(_) | Flaw.not_best(_)
+  }
+
   claim Rule.ask.calls.size <= 2 * weights.size + 2
 
   first.check_item_count(:first, weights.size)
@@ -91,12 +95,13 @@ fn check_split(weights: [Int], first_weights: [Int], second_weights: [Int]) fail
 }
 
 fn check_is_best(rule: Rule, side: Side, weights: [Int], items: [Int]) fails Flaw {
-  proved require is_set(items, weights.size)
+  proved require rule.is_for(weights.size) and is_set(items, weights.size)
   claim if succeeds { rule.permits(items, weights.size) }
   claim if rule.is_matroid(weights.size) {
     succeeds == (rule.permits(items, weights.size) and is_best_under(rule, weights, items))
   }
 
+  claim succeeds or fails :not_allowed(_) | :not_best(_)
   claim Rule.ask.calls.size <= weights.size + 1
 
   if not rule.ask(items) { fail :not_allowed(side) }
@@ -107,6 +112,8 @@ fn check_is_best(rule: Rule, side: Side, weights: [Int], items: [Int]) fails Fla
 // Goes from the heaviest item to the lightest, and takes each one that adds weight and is allowed.
 // Under a single matroid, no allowed set is heavier than the result.
 fn greedy(rule: Rule, weights: [Int]) -> List<Int> {
+  proved require rule.is_for(weights.size)
+  claim is_set(result, weights.size)
   claim if rule.is_matroid(weights.size) {
     rule.permits(result, weights.size) and is_best_under(rule, weights, result)
   }
@@ -132,6 +139,7 @@ fn greedy(rule: Rule, weights: [Int]) -> List<Int> {
 }
 
 pub fn total_weight(weights: [Int], items: [Int]) -> i128 {
+  proved require every item in items { 0 <= item < weights.size }
   claim result == weight_of(weights, items)
 
   var total: i128 = 0
@@ -162,14 +170,19 @@ pub spec fn are_matroids(weights: [Int], first: Rule, second: Rule) -> Bool {
   first.is_matroid(weights.size) and second.is_matroid(weights.size)
 }
 
-// The set obeys both rules, its total is right, and each item's parts add up to its weight.
+// The total is right, and each item's parts add up to its weight.
+pub spec fn adds_up(weights: [Int], solution: Solution) -> Bool {
+  solution.weight == weight_of(weights, solution.items)
+    and is_split(weights, solution.first_weights, solution.second_weights)
+}
+
+// The set also obeys both rules.
 pub spec fn is_well_formed(weights: [Int], first: Rule, second: Rule, solution: Solution) -> Bool {
   first.is_for(weights.size)
     and second.is_for(weights.size)
     and first.permits(solution.items, weights.size)
     and second.permits(solution.items, weights.size)
-    and solution.weight == weight_of(weights, solution.items)
-    and is_split(weights, solution.first_weights, solution.second_weights)
+    and adds_up(weights, solution)
 }
 
 // The set is also best under each rule alone, by that rule's part of the weights.

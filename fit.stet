@@ -34,7 +34,7 @@ pub fn find(rule: Rule, chosen: [Int], item: Int, n: ProofOnly<Size>) -> Fit {
 fn search_for_blockers(rule: Rule, chosen: [Int], item: Int, n: ProofOnly<Size>) -> List<Int> {
   spec is_blocked =
     rule.is_matroid(n) and rule.permits(chosen, n) and not rule.permits(chosen + [item], n)
-  proved require is_set(chosen + [item], n)
+  proved require rule.is_for(n) and is_set(chosen + [item], n)
   claim is_subset(result, chosen)
   claim if is_blocked { rule.is_circuit(result, item, n) }
   claim Rule.ask.calls.size <= 2 * chosen.size

@@ -44,8 +44,10 @@ pub fn heaviest(weights: [Int], first: Rule, second: Rule) -> Solution
 
   first.check_item_count(:first, weights.size)
   second.check_item_count(:second, weights.size)
+  proof first.ready_made_is_matroid(weights.size)
+  proof second.ready_made_is_matroid(weights.size)
   solution = search.propose(weights, first, second)
-  check(weights, first, second, solution) catch Flaw(flaw) {
+  checker.check(weights, first, second, solution) catch Flaw(flaw) {
     if flaw is :not_allowed(_) | :not_best(_) and (first.is_custom() or second.is_custom()) {
       fail NotAMatroid {}
     }

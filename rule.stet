@@ -78,12 +78,17 @@ pub fn Rule.allows(self, items: [Int]) -> Bool {
 // The search and the checker make all of their rule tests here, so that claims can count them. A
 // custom rule's own calls of `allows` aren't counted.
 internal fn Rule.ask(self, items: [Int]) -> Bool {
+  proved require @knows(items)
   claim result == @is_obeyed_by(items)
 
   @allows(items)
 }
 
-internal fn Rule.allows_with(self, items: [Int], item: Int) -> Bool { @ask(items + [item]) }
+internal fn Rule.allows_with(self, items: [Int], item: Int) -> Bool {
+  proved require @knows(items + [item])
+
+  @ask(items + [item])
+}
 
 // For an item that can't be added to an allowed set, the items that it could replace. It's none for
 // a custom rule, which can only be tested.
@@ -124,6 +129,11 @@ internal fn Rule.check_item_count(self, side: Side, weight_count: Int) fails Wro
 
 pub spec fn Rule.is_for(self, item_count: Int) -> Bool {
   @item_count() is none or (@item_count() is some(count) and count == item_count)
+}
+
+pub spec fn Rule.knows(self, items: [Int]) -> Bool {
+  count = @item_count() else return true
+  every item in items { 0 <= item < count }
 }
 
 pub spec fn Rule.is_obeyed_by(self, items: [Int]) -> Bool {

@@ -3,7 +3,7 @@
 // as no path gains anything.
 
 import ./checker {
-  Solution, are_matroids, is_best_under, is_certified, is_split, total_weight, weight_of,
+  Solution, adds_up, are_matroids, is_best_under, is_certified, is_split, total_weight, weight_of,
 }
 import ./exchange { Graph, blocks, is_free, is_listed }
 import ./fit { Fit }
@@ -212,8 +212,7 @@ pub spec fn is_tidy(weights: [Int], solution: Solution) -> Bool {
   is_set(solution.items, weights.size)
     and is_ascending(solution.items)
     and (every item in solution.items { weights[item] > 0 })
-    and solution.weight == weight_of(weights, solution.items)
-    and is_split(weights, solution.first_weights, solution.second_weights)
+    and adds_up(weights, solution)
 }
 
 // Every set that obeys both rules with fewer items is lighter than these.
