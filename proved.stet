@@ -1,6 +1,10 @@
 // This file is only here for its proofs, and the package's users can't import it.
 
-import ./matroid { Rule, Solution }
+import ./checker { weight_of }
+import ./cycles { has_cycle }
+import ./matroid { Quota, Rule, Solution }
+import ./quotas { is_within }
+import ./sets { is_set }
 
 // A proof about a custom rule only covers the functions that the package stores. This one stands
 // for all of them, since any rule is a list of the sets that it allows.
@@ -22,4 +26,55 @@ pub fn check_always_ends(weights: [Int], first: Rule, second: Rule, solution: So
   claim terminates
 
   matroid.check(weights, first, second, solution)
+}
+
+// The rest put the calls together as a user would, and speak only of the user's own data.
+
+pub fn acyclic_allows(links: [(Text, Text)], items: [Int]) -> Bool {
+  proved require is_set(items, links.size)
+  claim result == not has_cycle(links, items)
+
+  Rule.acyclic(links).allows(items)
+}
+
+pub fn quotas_allow(groups: [Text], quota: fn(Text) -> Quota, items: [Int]) -> Bool {
+  proved require is_set(items, groups.size)
+  claim result == is_within(groups, quota, items)
+
+  Rule.quotas(groups, quota).allows(items)
+}
+
+// A planner always gets a plan. It has no loop and overdraws no supplier, and any other such plan
+// is worth less, or the same with no fewer cables.
+pub fn choose_cables(
+  values: [Int],
+  links: [(Text, Text)],
+  suppliers: [Text],
+  stock: Map<Text, Quota>,
+) -> Solution {
+  proved require links.size == values.size and suppliers.size == values.size
+  claim succeeds and is_plan(links, suppliers, stock, result.items)
+  claim if succeeds { result.weight == weight_of(values, result.items) }
+  claim if succeeds {
+    every other: List<Int> {
+      if is_plan(links, suppliers, stock, other) {
+        weight_of(values, other) < result.weight
+          or (weight_of(values, other) == result.weight and other.size >= result.items.size)
+      }
+    }
+  }
+
+  in_stock = Rule.quotas(suppliers, supplier => stock.get(supplier) else 0)
+  matroid.heaviest(values, Rule.acyclic(links), in_stock)
+}
+
+spec fn is_plan(
+  links: [(Text, Text)],
+  suppliers: [Text],
+  stock: Map<Text, Quota>,
+  items: [Int],
+) -> Bool {
+  is_set(items, links.size)
+    and not has_cycle(links, items)
+    and is_within(suppliers, supplier => stock.get(supplier) else 0, items)
 }
