@@ -1,7 +1,7 @@
 // The rule that links between nodes form no cycle, which is known as a graphic matroid.
 
 import graph { UnionFind }
-import ./cycles { Step, has_cycle, is_cycle, leads_to }
+import ./cycles { Step, has_cycle, is_cycle }
 import ./sets { is_set, is_subset, same_items_same_sum }
 
 part proofs/cycles, proofs/forest, proofs/trimming
@@ -57,10 +57,7 @@ pub fn Forest.allows(self, items: [Int]) -> Bool {
       joined.smallest_in_set(node) == @root(items[..at], node)
     }
 
-    if not joined.union(@ends[item].0, @ends[item].1) {
-      proof @prefix_is_forest(items, at + 1)
-      return false
-    }
+    if not joined.union(@ends[item].0, @ends[item].1) { return false }
   }
 
   true
@@ -79,7 +76,6 @@ pub fn Forest.blockers(self, chosen: [Int], item: Int) -> List<Int> {
   var degree = List.filled(@node_count, 0), neighbors = List.filled(@node_count, 0)
   links = chosen + [item]
   for at, link in links {
-    invariant degree.size == @node_count and neighbors.size == @node_count
     invariant every node in 0..@node_count { degree[node] == @degree(links[..at], node) }
     invariant every node in 0..@node_count { neighbors[node] == @neighbors(links[..at], node) }
 
@@ -87,8 +83,6 @@ pub fn Forest.blockers(self, chosen: [Int], item: Int) -> List<Int> {
     prove links[..at + 1] == links[..at] + [link]
     prove every node in 0..@node_count {
       @degree(links[..at + 1], node) == @degree(links[..at], node) + @ends_at(link, node)
-    } by {
-      @degree_with(links[..at], link, node)
     }
 
     proof xor_in_any_order(neighbors[from], to, 0)
@@ -105,7 +99,6 @@ pub fn Forest.blockers(self, chosen: [Int], item: Int) -> List<Int> {
 
     var node: Int = start
     while degree[node] == 1 {
-      invariant 0 <= node < @node_count
       invariant @is_tallied(left, degree, neighbors) and @is_trimmed(links, left)
       invariant every done in 0..=start { done == node or degree[done] != 1 }
       decreases left.size

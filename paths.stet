@@ -53,7 +53,6 @@ pub fn Paths.search(weights: [Int], candidates: [Candidate], graph: ProofOnly<Gr
   // the items that no real path reaches more cheaply.
   var labels = weights.map(weight => Label { cost: max(weight, 0) })
   for at, candidate in candidates {
-    invariant labels.size == weights.size
     invariant every item, label in labels {
       label.hops == 0
         and label.previous is none
@@ -68,15 +67,12 @@ pub fn Paths.search(weights: [Int], candidates: [Candidate], graph: ProofOnly<Gr
     if candidate.first is :free { labels[candidate.item].cost = 0 }
   }
 
-  prove every item, label in labels { label.cost == graph.start_cost(item) }
-  proof starts_are_above_floor(labels, graph)
-
   // Each pass extends every best path by a hop or more, and the last finds nothing new.
   var paths = Paths { labels, graph }
   spec var passes = 0
   loop {
-    invariant identical(paths.graph, graph) and paths.is_settled_below(passes)
-    invariant 0 <= passes <= weights.size
+    // No path has as many hops as there are items, so this limits the passes.
+    invariant paths.is_settled_below(passes)
     decreases weights.size - passes
 
     if not paths.improve_all(weights, candidates, proof_only(passes)) { return paths }
@@ -156,7 +152,6 @@ fn Paths.improve(edit self, from: Int, to: Int, cost: Int, passes: ProofOnly<Int
     }
   }
 
-  proof @graph.edge_changes_sides(from, to)
   label = Label { cost, hops: @labels[from].hops + 1, previous: from }
   if not label.is_better_than(@labels[to]) { return false }
   proof if @graph.has_floor() {
@@ -189,8 +184,6 @@ pub fn Paths.best(self, weights: [Int], candidates: [Candidate]) -> List<Int>? {
   var path: List<Int> = [item]
   while @labels[item].previous is some(previous) {
     invariant 0 <= item < weights.size and path.last() == item and @is_chain(path)
-    invariant is_free(@graph.second, path[0]) and @gain_at(path[0]) > 0
-    invariant @gains_at_most(@gain_at(path[0]))
     decreases @hops(item)
 
     proof @graph.edge_changes_sides(previous, item)

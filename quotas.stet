@@ -26,7 +26,6 @@ pub fn Quotas.new<Group: Key + Copy>(groups: [Group], quota: fn(Group) -> Quota)
   }
 
   quotas = Quotas { group_of, quota_of: numbers.map((group, _) => quota(group)) }
-  prove quotas.stand_for(groups, quota)
   prove every items: List<Int> { quotas.are_met_by(items) == is_within(groups, quota, items) } by {
     quotas.are_met_just_if_within(groups, quota, items)
   }
@@ -59,7 +58,6 @@ pub fn Quotas.blockers(self, chosen: [Int], item: Int) -> List<Int> {
 
   blockers = chosen.filter(other => @group_of[other] == @group_of[item])
   prove @used(blockers, @group_of[item]) == @used(chosen, @group_of[item])
-  prove every group in 0..@quota_of.size { group == @group_of[item] or @used(blockers, group) == 0 }
   blockers
 }
 

@@ -11,7 +11,7 @@ import ./paths { Candidate, NotAMatroid, Paths }
 import ./proofs/chains { chain_stays_optimal, is_chain, is_swap }
 import ./proofs/swaps {
   gains_nothing, is_optimal, locally_optimal_is_optimal, optimal_gains_nothing,
-  optimal_has_nothing_negative, optimal_is_unbeaten, part_of,
+  optimal_has_nothing_negative, part_of,
 }
 import ./rule { Rule }
 import ./sets { is_set }
@@ -34,11 +34,13 @@ pub fn propose(weights: [Int], first: Rule, second: Rule) -> Solution fails NotA
 
   var is_chosen = List.filled(weights.size, false)
   var candidates = items_where(weights.size, item => weights[item] > 0).map(Candidate.new)
+
+  // proofs/course.stet explains the floor and the toll.
   spec is_promised = are_matroids(weights, first, second)
   spec var rounds = 0, floor = weights.map(_ => 0), toll = Int.max_value()
-  prove members(is_chosen) == []
   proof if is_promised { starts_on_course(weights, first, second, floor) }
   loop {
+    // This holds whatever the rules say, and the rest of the proof builds on it.
     invariant are_candidates(weights, is_chosen, candidates)
     invariant rounds == is_chosen.count(each => each)
     invariant Rule.ask.calls.size <= budget(weights.size, rounds)
@@ -70,9 +72,10 @@ pub fn propose(weights: [Int], first: Rule, second: Rule) -> Solution fails NotA
       return best
     }
 
+    proof if is_promised { path_starts_free(paths, path, toll) }
+
     // A path that drops as many items as it adds would gain without growing the set. Refusing it
     // keeps the number of rounds within the number of items, whatever the rules say.
-    proof if is_promised { path_starts_free(paths, path, toll) }
     if path.size % 2 == 0 { fail NotAMatroid {} }
     proof path_alternates(paths, path)
     apply(path, edit is_chosen, edit candidates, proof_only(weights))
@@ -121,14 +124,6 @@ fn refresh(
 
   n: ProofOnly<Size> = proof_only(is_chosen.size)
   for at, edit each in candidates {
-    invariant every done in 0..at {
-      candidates[done].item == (old candidates)[done].item and is_fresh(candidates[done], chosen)
-    }
-
-    invariant if is_promised {
-      every done in 0..at { is_true(candidates[done], first, second, chosen, n) }
-    }
-
     invariant Rule.ask.calls.size <= at * tests_each
 
     if each.first.is_stale(is_chosen) { each.first = fit.find(first, chosen, each.item, n) }
@@ -154,7 +149,6 @@ fn apply(
   claim is_chosen.count(each => each) == (old is_chosen).count(each => each) + 1
 
   for at, item in path {
-    invariant is_chosen.size == weights.size
     invariant every other, is_in in is_chosen {
       is_in == ((old is_chosen)[other] != path[..at].has(other))
     }

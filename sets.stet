@@ -15,9 +15,6 @@ pub proof fn same_items_same_sum(a: [Int], b: [Int], f: fn(Int) -> Int) {
   claim a.sum(f) == b.sum(f)
 
   if a.last() is some(last) {
-    prove b.has(last)
     if b.find(last) is some(at) { same_items_same_sum(a[..a.size - 1], b.without(at), f) }
-  } else {
-    prove if b.size > 0 { a.has(b[0]) }
   }
 }

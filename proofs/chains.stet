@@ -105,13 +105,8 @@ proof fn heaviest_keeps_its_blockers(
   claim set.has(blocker)
 
   prove is_swap(rule, n, parts, chosen, fits, chain, at)
-  prove chosen.has(blocker) and 0 <= blocker < n
 
-  if chain.find(blocker) is some(other) {
-    prove other > 0 and not chosen.has(chain[other - 1])
-    prove is_swap(rule, n, parts, chosen, fits, chain, other - 1)
-    prove not is_made(chosen, chain, set, other - 1)
-  }
+  if chain.find(blocker) is some(other) { prove other > 0 and not chosen.has(chain[other - 1]) }
 }
 
 proof fn undoing_is_partway(n: Size, chosen: [Int], chain: [Int], set: [Int], at: Int, place: Int) {
@@ -121,7 +116,6 @@ proof fn undoing_is_partway(n: Size, chosen: [Int], chain: [Int], set: [Int], at
   claim is_partway(n, chosen, chain, set.without(place) + [chain[at + 1]])
 
   undone = set.without(place) + [chain[at + 1]]
-  prove not set.has(chain[at + 1])
   prove every item in 0..n {
     undone.has(item) == (item == chain[at + 1] or (item != chain[at] and set.has(item)))
   }
@@ -176,14 +170,6 @@ proof fn no_swap_is_the_start(n: Size, chosen: [Int], chain: [Int], set: [Int]) 
   claim is_subset(set, chosen + [chain[chain.size - 1]])
   claim is_subset(chosen + [chain[chain.size - 1]], set)
 
-  prove every at in 0..chain.size - 1 { set.has(chain[at]) == chosen.has(chain[at]) } by {
-    prove not is_made(chosen, chain, set, at) and not is_made(chosen, chain, set, at - 1)
-  }
-
-  prove every item in 0..n {
-    item == chain[chain.size - 1] or set.has(item) == chosen.has(item)
-  }
-
   prove every item in set { item == chain[chain.size - 1] or chosen.has(item) }
 }
 
@@ -201,10 +187,5 @@ pub proof fn chain_stays_optimal(
   require every item in 0..n { next.has(item) == (chosen.has(item) != chain.has(item)) }
   claim is_optimal(rule, n, parts, next)
 
-  prove not chosen.has(chain[chain.size - 1])
-  prove every item in chain { next.has(item) != chosen.has(item) }
-
   partway_is_allowed(rule, n, parts, chosen, fits, chain, next)
-  unfold is_optimal(rule, n, parts, chosen)
-  unfold is_optimal(rule, n, parts, next)
 }

@@ -84,12 +84,4 @@ pub proof fn range_has_no_blocker(
   claim if rule.is_matroid(n) and not rule.permits(chosen[..from] + chosen[to..] + [item], n) {
     every at in from..to { not rule.permits(chosen.without(at) + [item], n) }
   }
-
-  kept = chosen[..from] + chosen[to..] + [item]
-  prove is_set(kept, n)
-  if rule.is_matroid(n) and not rule.permits(kept, n) {
-    prove every at in from..to { not rule.permits(chosen.without(at) + [item], n) } by {
-      rule.shrink(n, kept, chosen.without(at) + [item])
-    }
-  }
 }

@@ -82,7 +82,6 @@ proof fn starts_on_course(weights: [Int], first: Rule, second: Rule, parts: [Int
 
   n = weights.size
   fits = range_list(0, n).map(_ => Fit.free)
-  locally_optimal_is_optimal(first, n, parts, [], fits)
   locally_optimal_is_optimal(second, n, rests(weights, parts, Int.max_value()), [], fits)
 }
 
@@ -120,11 +119,7 @@ proof fn on_course_is_balanced(graph: Graph, first: Rule, second: Rule, chosen: 
         graph.floor[to] <= graph.floor[from] + graph.length(from, to)
       }
     }
-  } by {
-    graph.edge_changes_sides(from, to)
   }
-
-  unfold graph.has_floor()
 }
 
 proof fn balanced_is_on_course(
@@ -173,8 +168,6 @@ proof fn next_floor_is_balanced(paths: Paths, toll: Int, gain: Int) {
   require paths.is_settled(), paths.gains_at_most(gain), gain <= toll
   require is_balanced(paths.graph, paths.graph.floor, toll)
   claim is_balanced(paths.graph, next_floor(paths, toll - gain), gain)
-
-  paths.costs_are_a_floor()
 }
 
 // No edge lowers a cost measured from the floor, so a path's end is the furthest above it.
@@ -184,10 +177,7 @@ proof fn path_is_near_floor(paths: Paths, path: [Int], toll: Int, at: Int) {
   decreases at
   claim paths.cost(path[at]) <= part_of(paths.graph.floor, path[at]) + toll - paths.gain_at(path[0])
 
-  if at > 0 {
-    path_is_near_floor(paths, path, toll, at - 1)
-    paths.graph.edge_changes_sides(path[at], path[at - 1])
-  }
+  if at > 0 { path_is_near_floor(paths, path, toll, at - 1) }
 }
 
 // A path that started at a chosen item would have gained more than the toll allows.
@@ -198,7 +188,6 @@ proof fn path_starts_free(paths: Paths, path: [Int], toll: Int) {
   last = path.size - 1
   path_is_near_floor(paths, path, toll, last)
   step_of_path(paths, path, last)
-  if last > 0 { paths.graph.edge_changes_sides(path[last], path[last - 1]) }
 }
 
 // What the two chains rest on. The parts are the costs along the path, and no more elsewhere.
@@ -300,11 +289,12 @@ proof fn path_stays_on_course(
   n = graph.size()
   parts = next_floor(paths, toll - gain)
   rest = rests(graph.weights, parts, gain)
-  paths.costs_are_above_floor()
   next_floor_is_balanced(paths, toll, gain)
   balanced_is_on_course(graph, first, second, chosen, parts, gain)
 
   path_starts_free(paths, path, toll)
+
+  // Along the path the new parts are the costs, so each swap trades one part for an equal one.
   prove every at, item in path { part_of(parts, item) == paths.cost(item) } by {
     path_is_near_floor(paths, path, toll, at)
     step_of_path(paths, path, at)
@@ -315,8 +305,6 @@ proof fn path_stays_on_course(
   chain_stays_optimal(first, n, parts, chosen, graph.first, path, next)
   prove every item in 0..n { path.reversed().has(item) == path.has(item) }
   chain_stays_optimal(second, n, rest, chosen, graph.second, path.reversed(), next)
-  unfold is_optimal(first, n, parts, next)
-  unfold is_optimal(second, n, rest, next)
 }
 
 // Once no path gains, the costs themselves are balanced with no toll.
@@ -329,11 +317,8 @@ proof fn no_gain_is_certified(paths: Paths, first: Rule, second: Rule, solution:
   claim is_best_under(second, solution.second_weights, solution.items)
 
   graph = paths.graph
-  paths.costs_are_a_floor()
   balanced_is_on_course(graph, first, second, solution.items, solution.first_weights, 0)
   prove rests(graph.weights, solution.first_weights, 0) == solution.second_weights
-  unfold is_optimal(first, graph.size(), solution.first_weights, solution.items)
-  unfold is_optimal(second, graph.size(), solution.second_weights, solution.items)
 }
 
 proof fn rests_add_up(weights: [Int], parts: [Int], toll: Int, items: [Int]) {
@@ -357,16 +342,5 @@ proof fn on_course_is_smallest(
   require is_on_course(weights, first, second, chosen, parts, toll), toll > 0
   claim outweighs_smaller_sets(weights, first, second, chosen)
 
-  n = weights.size
   rests_add_up(weights, parts, toll, chosen)
-  prove every other: List<Int> {
-    if first.permits(other, n) and second.permits(other, n) and other.size < chosen.size {
-      weight_of(weights, other) < weight_of(weights, chosen)
-    }
-  } by {
-    rests_add_up(weights, parts, toll, other)
-    optimal_is_unbeaten(first, n, parts, chosen, other)
-    optimal_is_unbeaten(second, n, rests(weights, parts, toll), chosen, other)
-    prove toll * other.size < toll * chosen.size
-  }
 }

@@ -2,14 +2,6 @@
 
 part of forest
 
-proof fn Forest.prefix_is_forest(self, items: [Int], size: Int) {
-  require 0 <= size <= items.size
-  decreases items.size
-  claim if @is_forest(items) { @is_forest(items[..size]) }
-
-  if size < items.size { @prefix_is_forest(items[..items.size - 1], size) }
-}
-
 proof fn Forest.spans_its_own(self, items: [Int], item: Int) {
   require items.has(item)
   decreases items.size
@@ -50,8 +42,6 @@ proof fn Forest.cycle_is_found(self, items: [Int], steps: [Step], node: Int) {
   require every step in steps { items.has(step.item) }
   decreases items.size
   claim not @is_forest(items)
-
-  prove items.has(steps[0].item)
 
   last = items[items.size - 1]
   rest = items[..items.size - 1]
@@ -116,10 +106,6 @@ proof fn Forest.trails_join(
   rest = items[..items.size - 1]
   @trail_stays_joined(rest, before, a, @start(step))
   @trail_stays_joined(rest, after, @end(step), b)
-  prove not rest.has(step.item)
-  prove (before + [step]).all_distinct(each => each.item)
-  prove (before + [step] + after).all_distinct(each => each.item)
-  prove @is_trip(before + [step] + after, a, b)
 }
 
 spec fn Forest.cycle(self, items: [Int]) -> List<Step> {
@@ -141,7 +127,6 @@ proof fn Forest.round_trip_is_cycle(self, items: [Int], steps: [Step], node: Int
   claim has_cycle(@ends, items)
 
   pigeonhole_in_range(steps, step => step.item, 0, @ends.size)
-  prove is_cycle(@ends, steps)
 }
 
 proof fn Forest.is_forest_just_if_acyclic(self, items: [Int]) {
@@ -175,10 +160,4 @@ spec fn Forest.stands_for<Node: Key + Copy>(self, links: [(Node, Node)]) -> Bool
 proof fn Forest.has_the_same_cycles<Node: Key + Copy>(self, links: [(Node, Node)], items: [Int]) {
   require @stands_for(links)
   claim has_cycle(@ends, items) == has_cycle(links, items)
-
-  prove every step: Step {
-    every next: Step { leads_to(@ends, step, next) == leads_to(links, step, next) }
-  }
-
-  prove every steps: List<Step> { is_cycle(@ends, steps) == is_cycle(links, steps) }
 }

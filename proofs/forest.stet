@@ -52,9 +52,6 @@ proof fn Forest.each_link_joins_two_pieces(self, items: [Int]) {
     @root_is_smallest(rest, @from(last))
     @root_is_smallest(rest, @to(last))
     lost = max(@root(rest, @from(last)), @root(rest, @to(last)))
-    prove every node in 0..@node_count {
-      (@root(items, node) == node) == (@root(rest, node) == node and node != lost)
-    }
 
     count_differs_at(
       range_list(0, @node_count),
@@ -84,16 +81,15 @@ pub proof fn Forest.can_grow(self, small: [Int], large: [Int]) {
 
   if large.first_where(item => not @spans(small, item)) is some(item) {
     if small.has(item) { @spans_its_own(small, item) }
-    prove @is_forest(small + [item])
   } else {
     prove every node in 0..@node_count {
       if @root(small, node) == node { @root(large, node) == node }
     } by {
       @root_is_smallest(large, node)
-      @root_is_smallest(small, @root(large, node))
       @joins_more(large, small, node, @root(large, node))
     }
 
+    // Each piece that the smaller leaves has a root that the larger leaves too.
     prove @piece_count(small) <= @piece_count(large)
     @each_link_joins_two_pieces(small)
     @each_link_joins_two_pieces(large)

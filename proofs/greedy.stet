@@ -45,8 +45,6 @@ proof fn taking_stays_greedy(rule: Rule, weights: [Int], picks: [Int], order: [I
 
     prove every item in order[..at] {
       if rule.permits(next + [item], n) { rule.permits(picks + [item], n) }
-    } by {
-      rule.shrink(n, picks + [item], next + [item])
     }
   }
 }
@@ -83,19 +81,14 @@ proof fn first_picks_outweigh(rule: Rule, weights: [Int], picks: [Int], seen: [I
   if other.size > 0 {
     k = min(other.size - 1, picks.size)
     rule.shrink(n, picks[..k], picks)
+
+    // This is where the third condition of a matroid is needed.
     rule.grow(n, picks[..k], other)
     if other.find_where(item => rule.permits(picks[..k] + [item], n)) is some(at) {
       rule.shrink(n, other.without(at), other)
       first_picks_outweigh(rule, weights, picks, seen, other.without(at))
-      prove weight_of(weights, other)
-        == weight_of(weights, other.without(at)) + weight_at(weights, other[at])
       if k < picks.size {
         prove weight_at(weights, other[at]) <= weight_at(weights, picks[k])
-        prove weight_of(weights, picks[..k + 1])
-          == weight_of(weights, picks[..k]) + weight_at(weights, picks[k])
-      } else {
-        prove picks[..k] == picks
-        prove weight_at(weights, other[at]) <= 0
       }
     }
   }

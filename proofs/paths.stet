@@ -93,31 +93,9 @@ spec fn are_above_floor(labels: [Label], graph: Graph) -> Bool {
   }
 }
 
-proof fn starts_are_above_floor(labels: [Label], graph: Graph) {
-  require labels.size == graph.size()
-  require every item, label in labels { label.cost == graph.start_cost(item) and label.hops == 0 }
-  claim if graph.has_floor() { are_above_floor(labels, graph) }
-
-  unfold graph.has_floor()
-  unfold are_above_floor(labels, graph)
-}
-
 pub proof fn Paths.costs_are_above_floor(self) {
   claim if @graph.has_floor() {
     @graph.is_floor(@graph.floor) and every item, part in @graph.floor { part <= @cost(item) }
-  }
-
-  unfold @graph.has_floor()
-  unfold are_above_floor(@labels, @graph)
-}
-
-pub proof fn Paths.costs_are_a_floor(self) {
-  require @is_settled()
-  claim every item in 0..@graph.size() { 0 <= @cost(item) <= @graph.start_cost(item) }
-  claim every from in 0..@graph.size() {
-    every to in 0..@graph.size() {
-      not @graph.leads(from, to) or @cost(to) <= @cost(from) + @graph.length(from, to)
-    }
   }
 }
 
@@ -125,8 +103,6 @@ proof fn count_is_larger(items: [Int], at: Int, fewer: fn(Int) -> Bool, more: fn
   require 0 <= at < items.size, more(items[at]), not fewer(items[at])
   require every item in items { more(item) or not fewer(item) }
   claim items.count(fewer) < items.count(more)
-
-  prove items.without(at).count(fewer) <= items.without(at).count(more)
 }
 
 proof fn improving_stays_above_floor(
@@ -146,8 +122,6 @@ proof fn improving_stays_above_floor(
   floor = graph.floor
   next = labels.with_item_at(to, label)
   items = range_list(0, labels.size)
-  unfold graph.has_floor()
-  unfold are_above_floor(labels, graph)
   prove floor[to] <= floor[from] + graph.length(from, to)
   count_is_larger(
     items,
@@ -156,9 +130,4 @@ proof fn improving_stays_above_floor(
     other => is_below(next, floor, other, to),
   )
   count_is_larger(items, to, other => is_below(next, floor, other, to), _ => true)
-  prove every item in 0..labels.size {
-    item == to or count_below(labels, floor, item) <= count_below(next, floor, item)
-  }
-
-  unfold are_above_floor(next, graph)
 }

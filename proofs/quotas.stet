@@ -27,8 +27,6 @@ proof fn Quotas.are_met_just_if_within<Group: Key + Copy>(
   prove every item, group in groups {
     @used(items, @group_of[item]) == count_in(groups, group, items)
   }
-
-  prove every number in 0..@quota_of.size { @group_of.has(number) or @used(items, number) == 0 }
 }
 
 // If one set has nothing in a group that another lacks, it uses no more of that group.

@@ -151,14 +151,8 @@ proof fn round_is_cheap(
     <= budget(weights.size, rounds + 1)
   claim budget(weights.size, rounds + 1) <= (weights.size + 1).power(3)
 
-  unfold budget(weights.size, rounds)
-  unfold budget(weights.size, rounds + 1)
-
   items = candidates.map(each => each.item) + chosen
-  prove is_set(items, weights.size)
   pigeonhole_in_range(items, item => item, 0, weights.size)
   gap = candidates.size - chosen.size
   prove gap * gap >= 0
-  prove (candidates.size + chosen.size) * (candidates.size + chosen.size)
-    <= weights.size * weights.size
 }

@@ -70,15 +70,7 @@ proof fn Rule.circuit_carries_over(self, chosen: [Int], blockers: [Int], item: I
   claim @is_circuit(blockers, item, n)
 
   prove not chosen.has(item)
-  prove is_set(blockers + [item], n)
 
   pigeonhole_in_range(chosen + [item], each => each, 0, n)
   pigeonhole_in_range(blockers + [item], each => each, 0, n)
-  unfold @is_obeyed_by(chosen)
-  unfold @is_obeyed_by(chosen + [item])
-  unfold @is_obeyed_by(blockers + [item])
-  prove every at in 0..blockers.size { is_set(blockers.without(at) + [item], n) }
-  prove every at in 0..blockers.size { @is_obeyed_by(blockers.without(at) + [item]) } by {
-    unfold @is_obeyed_by(blockers.without(at) + [item])
-  }
 }

@@ -16,6 +16,7 @@ proof fn certified_is_unbeaten(weights: [Int], first: Rule, second: Rule, soluti
         weight_of(weights, other) <= solution.weight
       }
     } by {
+      // Its weight is the sum of its two parts, as the solution's is.
       parts_add_up(weights, solution.first_weights, solution.second_weights, other)
     }
   }

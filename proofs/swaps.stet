@@ -1,10 +1,9 @@
 // What it takes for a set to be the best under one matroid, and which swaps keep it so.
 
 import ../checker { is_best_under, weight_of }
-import ../exchange { blocks }
 import ../fit { Fit }
 import ../rule { Rule }
-import ../sets { is_set, is_subset, same_items_same_sum }
+import ../sets { is_subset }
 import ./circuits { room_for }
 
 pub spec fn part_of(parts: [Int], item: Int) -> Int { parts.get(item) else 0 }
@@ -14,11 +13,9 @@ pub spec fn is_optimal(rule: Rule, n: Size, parts: [Int], items: [Int]) -> Bool 
   parts.size == n and rule.permits(items, n) and is_best_under(rule, parts, items)
 }
 
-pub proof fn optimal_is_unbeaten(rule: Rule, n: Size, parts: [Int], items: [Int], other: [Int]) {
+proof fn optimal_is_unbeaten(rule: Rule, n: Size, parts: [Int], items: [Int], other: [Int]) {
   require is_optimal(rule, n, parts, items), rule.permits(other, n)
   claim weight_of(parts, other) <= weight_of(parts, items)
-
-  unfold is_optimal(rule, n, parts, items)
 }
 
 // An item can replace any of its blockers.
@@ -34,12 +31,10 @@ pub proof fn swap_is_allowed(
   require is_subset(blockers, chosen), 0 <= at < chosen.size, blockers.has(chosen[at])
   claim rule.permits(chosen.without(at) + [item], n)
 
-  if chosen.has(item) { rule.shrink(n, blockers + [item], chosen) }
   if rule.permits(chosen + [item], n) { rule.shrink(n, blockers + [item], chosen + [item]) }
   if blockers.find(chosen[at]) is some(k) {
     room = room_for(rule, n, chosen, blockers.without(k), item)
     if room != at {
-      prove not blockers.has(chosen[room])
       rule.shrink(n, blockers + [item], chosen.without(room) + [item])
     }
   }
@@ -63,17 +58,13 @@ pub proof fn optimal_gains_nothing(
   require fit.is_true(rule, chosen, item, n), fit.is_among(chosen)
   claim gains_nothing(parts, fit, item)
 
-  unfold is_optimal(rule, n, parts, chosen)
   if fit is :blocked_by(blockers) {
     prove every blocker in blockers { part_of(parts, item) <= part_of(parts, blocker) } by {
-      prove chosen.has(blocker)
       if chosen.find(blocker) is some(at) {
         swap_is_allowed(rule, n, chosen, blockers, item, at)
         optimal_is_unbeaten(rule, n, parts, chosen, chosen.without(at) + [item])
       }
     }
-  } else {
-    optimal_is_unbeaten(rule, n, parts, chosen, chosen + [item])
   }
 }
 
@@ -81,10 +72,8 @@ pub proof fn optimal_has_nothing_negative(rule: Rule, n: Size, parts: [Int], cho
   require rule.is_matroid(n), is_optimal(rule, n, parts, chosen)
   claim every item in chosen { part_of(parts, item) >= 0 }
 
-  unfold is_optimal(rule, n, parts, chosen)
   prove every at, item in chosen { part_of(parts, item) >= 0 } by {
     rule.shrink(n, chosen.without(at), chosen)
-    optimal_is_unbeaten(rule, n, parts, chosen, chosen.without(at))
   }
 }
 
@@ -137,7 +126,6 @@ proof fn subset_is_lighter(parts: [Int], small: [Int], large: [Int]) {
   claim weight_of(parts, small) <= weight_of(parts, large)
 
   if small.last() is some(last) {
-    prove large.has(last)
     if large.find(last) is some(at) {
       subset_is_lighter(parts, small[..small.size - 1], large.without(at))
     }
@@ -192,6 +180,4 @@ pub proof fn locally_optimal_is_optimal(
   } by {
     locally_optimal_outweighs(rule, n, parts, chosen, fits, other)
   }
-
-  unfold is_optimal(rule, n, parts, chosen)
 }

@@ -48,28 +48,12 @@ proof fn Forest.neighbors_without(self, links: [Int], at: Int, node: Int) {
   rest = links[..links.size - 1]
   last = links[links.size - 1]
   xor_in_any_order(@neighbors(rest, node), @neighbor_by(last, node), @neighbor_by(links[at], node))
-  if at < rest.size {
-    @neighbors_without(rest, at, node)
-    prove links.without(at) == rest.without(at) + [last]
-  } else {
-    prove links.without(at) == rest
-  }
+  if at < rest.size { @neighbors_without(rest, at, node) }
 }
 
 proof fn Forest.degree_without(self, links: [Int], at: Int, node: Int) {
   require 0 <= at < links.size
   claim @degree(links.without(at), node) == @degree(links, node) - @ends_at(links[at], node)
-
-  unfold @degree(links, node)
-  unfold @degree(links.without(at), node)
-}
-
-proof fn Forest.degree_with(self, links: [Int], link: Int, node: Int) {
-  claim @degree(links + [link], node) == @degree(links, node) + @ends_at(link, node)
-
-  prove (links + [link]).without(links.size) == links
-
-  @degree_without(links + [link], links.size, node)
 }
 
 proof fn Forest.lone_node(self, links: [Int], node: Int, other: Int) {
@@ -133,18 +117,11 @@ proof fn Forest.trimming_keeps_cycles(self, links: [Int], left: [Int], node: Int
 
   at = @link_at(left, node)
   rest = left.without(at)
-  prove every each: Int {
-    @degree(rest, each) == @degree(left, each) - @ends_at(left[at], each)
-  } by {
-    @degree_without(left, at, each)
-  }
 
   prove @degree(rest, node) == 0
-  prove is_set(rest, @ends.size)
   if @is_forest(rest) {
     @lone_node(rest, node, node)
     @lone_node(rest, node, @far_end(left[at], node))
-    prove @is_forest(rest + [left[at]])
     @can_shrink(left, rest + [left[at]])
   }
 
@@ -198,12 +175,9 @@ proof fn Forest.cut_leads_to_item(self, path: [Int], at: Int, item: Int, node: I
 
   rest = path.without(at)
   @cutting_parts(path, at)
-  if @degree(rest, node) == 0 {
-    @degree_without(path, at, node)
-  } else {
+  if @degree(rest, node) == 0 {} else {
     end = @dead_end_beyond(rest, node)
     @degree_without(path, at, end)
-    prove 0 <= end < @node_count
   }
 }
 
@@ -221,17 +195,10 @@ proof fn Forest.what_is_left_is_a_circuit(
   require @is_forest(chosen), not @is_forest(chosen + [item])
   claim @is_circuit(blockers, item)
 
-  prove not chosen.has(item) and is_set(chosen, @ends.size)
-  prove is_set(blockers + [item], @ends.size)
-
   if @is_forest(blockers + [item]) { @can_shrink(left, blockers + [item]) }
   if not left.has(item) { @can_shrink(left, chosen) }
-  @can_shrink(blockers, chosen)
   prove every node in 0..@node_count { @degree(blockers, node) + @ends_at(item, node) != 1 } by {
-    @degree_with(blockers, item, node)
     same_items_same_sum(left, blockers + [item], link => @ends_at(link, node))
-    unfold @degree(left, node)
-    unfold @degree(blockers + [item], node)
   }
 
   prove every at in 0..blockers.size { @is_forest(blockers.without(at) + [item]) } by {
