@@ -30,6 +30,12 @@ pub fn check_always_ends(weights: [Int], first: Rule, second: Rule, solution: So
 
 // The rest put the calls together as a user would, and speak only of the user's own data.
 
+pub fn custom_allows(allowed: [List<Int>], items: [Int]) -> Bool {
+  claim result == allowed.any(set => set[..] == items)
+
+  any_rule(allowed).allows(items)
+}
+
 pub fn acyclic_allows(links: [(Text, Text)], items: [Int]) -> Bool {
   proved require is_set(items, links.size)
   claim result == not has_cycle(links, items)
