@@ -75,14 +75,35 @@ For n items, the search makes at most (n + 1)³ rule tests whatever the weights,
 | Custom rules with full groups of hundreds of items, built to force many swaps | 10 s | 95 s |
 
 ## What's proved
-- If both rules are matroids, no set that obeys both is heavier than one that `check` confirms. It confirms a solution exactly when the set obeys both rules, the total and the parts add up, and the set is best under each rule alone.
-- Whatever the rules are, a confirmed set obeys both, has no repeated or unknown item, and has the right total and parts that add up.
-- All of that is checked on every call of `heaviest`, which is proved to return only what `check` confirms.
-- A rule from `Rule.quotas` is a matroid, and allows a set exactly when no group is over its quota. Sorting the items into groups by name, and giving each group its quota, is only tested.
+The ready-made rules:
+- `Rule.quotas` allows a set exactly when none of your groups has more of its items than your quota for that group.
+- `Rule.acyclic` allows a set exactly when it has no cycle, which is a round trip along your links that crosses none twice.
+- Both are matroids.
 
-The proofs take a custom rule's function and `Rule.acyclic` at their word about which sets are allowed.
+If both rules are matroids, and fit the number of weights:
+- `heaviest` always returns a set, with a true certificate. No set that obeys both rules is heavier, and none that's as heavy has fewer items.
+- `check` confirms a solution exactly when the set obeys both rules, the total and the parts add up, and the set is best under each rule alone. No set that obeys both is heavier than one that it confirms.
+
+Whatever the rules answer:
+- A set that `check` confirms obeys both rules, has no repeated or unknown item, and has the right total and parts that add up. So does one that `heaviest` returns, whose items are also in ascending order and have positive weights. For a rule that isn't a matroid, that the set obeys it is checked on every call, and the call fails with `NotAMatroid` if it doesn't.
+- `heaviest` fails with `WrongItemCount` exactly when a ready-made rule is for another number of items.
+- `heaviest` and `check` always end, and never panic or overflow, for any weights and any solution.
+- The search makes at most (n + 1)³ rule tests, and the checker at most 2n + 2. `heaviest` runs both.
+
+proved.stet puts these together for choosing cables, in terms of just the cables and their suppliers.
+
+Where the proofs stop:
+- They can't tell whether your own rule is a matroid, and they take it that your function returns. If it panics or never ends, so does the call. Any table of allowed sets stands in for it.
+- They're made for groups and nodes that are Texts or Ints. The code is the same for other types.
+- They take Stet's libraries as given, such as its Map, sort and UnionFind, and don't cover running out of memory.
+- They say nothing about calling `allows` yourself with a repeated or unknown item.
+
+A program that imports the package proves some of these again for its own rules, which takes about 15 seconds the first time.
 
 ## What's only tested
-- That `heaviest` always succeeds on two matroids, without overflow, and how it orders items and breaks ties. Its results are compared with trying every subset for up to 8 items, and confirmed by the checker for up to 500.
-- That `Rule.acyclic` allows just the sets that have no cycle, which makes it a matroid.
-- The search's limit on rule tests, and that rules which aren't matroids cause no panic.
+- Which `Flaw` a wrong solution gets, and the words of each failure.
+- Which rules that aren't matroids are caught out.
+- That every rule test goes through `Rule.ask`, which is where the proofs count them.
+- That 500 items are solved, by test/large.stet. It prints the times above, and sets no limit on them.
+
+As a check on the claims themselves, results are also compared with trying every subset for up to 8 items.
