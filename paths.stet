@@ -49,6 +49,9 @@ pub fn Paths.search(weights: [Int], candidates: [Candidate], graph: ProofOnly<Gr
   claim if succeeds { identical(result.graph, graph) and result.is_settled() }
   claim if graph.has_floor() { succeeds }
 
+  // The work doesn't depend on the weights, the order of the items or the length of the paths.
+  claim Paths.improve.calls.size <= edge_count(candidates)
+
   // Starting at any item for the cost of its weight never leads to a gain. It only gives a part to
   // the items that no real path reaches more cheaply.
   var labels = weights.map(weight => Label { cost: max(weight, 0) })
@@ -203,6 +206,10 @@ pub fn Paths.first_weights(self) -> List<Int> {
 }
 
 // The terms below are for claims, and are never compiled.
+
+spec fn edge_count(candidates: [Candidate]) -> Int {
+  candidates.sum(each => each.first.blockers().size + each.second.blockers().size)
+}
 
 pub spec fn Paths.cost(self, item: Int) -> Int {
   if 0 <= item < @labels.size { @labels[item].cost } else { 0 }
