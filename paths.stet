@@ -1,4 +1,4 @@
-// Finds the cheapest chains of swaps in the exchange graph, by the Bellman-Ford algorithm.
+// Finds the cheapest chains of swaps in the exchange graph, by Dijkstra's algorithm.
 //
 // A path alternates between candidates, which would be added, and chosen items, which would be
 // dropped. A candidate leads to the chosen items that block it under the second rule, and a chosen
@@ -10,9 +10,13 @@
 // least cost of reaching each item is also its part of the weight under the first rule. Once no
 // path gains anything, those parts are the certificate: under either rule, no free candidate's part
 // is positive, no chosen item's is negative, and no candidate's is above a blocker's.
+//
+// An edge can lower a path's cost. But the last round leaves each item a floor, and with two
+// matroids no edge lowers a path's height above that. So items are settled from the lowest up.
 
 import ./exchange { Graph, blocks, is_free, is_listed }
 import ./fit { Fit }
+import ./queue { Queue, Rank }
 
 part proofs/paths
 
@@ -35,15 +39,23 @@ type Label { cost: Int, hops: Int = 0, previous: Int? = none }
 // Of two paths that cost the same, only the shorter is sure to keep both rules when it's applied.
 fn Label.is_better_than(self, other: Label) -> Bool { (@cost, @hops) < (other.cost, other.hops) }
 
+// A step to another item, and what it adds to a path's cost.
+data Edge { to: Int, length: Int }
+
 pub type Paths { labels: List<Label>, pub readonly graph: ProofOnly<Graph> }
   claim are_labels_of(@labels, @graph)
   claim if @graph.has_floor() { are_above_floor(@labels, @graph) }
 
 // Each cost stays between 0 and its item's weight, or at 0 for an item of no positive weight, so
 // nothing here can overflow.
-pub fn Paths.search(weights: [Int], candidates: [Candidate], graph: ProofOnly<Graph>) -> Paths
-    fails NotAMatroid {
-  proved require graph.is_of(weights, candidates)
+pub fn Paths.search(
+  weights: [Int],
+  candidates: [Candidate],
+  floor: [Int],
+  graph: ProofOnly<Graph>,
+) -> Paths fails NotAMatroid {
+  proved require graph.is_of(weights, candidates) and graph.floor == floor
+  proved require is_valid_floor(floor, weights.size)
   claim never panics
   claim terminates
   claim if succeeds { identical(result.graph, graph) and result.is_settled() }
@@ -52,8 +64,111 @@ pub fn Paths.search(weights: [Int], candidates: [Candidate], graph: ProofOnly<Gr
   // The work doesn't depend on the weights, the order of the items or the length of the paths.
   claim Paths.improve.calls.size <= edge_count(candidates)
 
-  // Starting at any item for the cost of its weight never leads to a gain. It only gives a part to
-  // the items that no real path reaches more cheaply.
+  edges = edges_from_each_item(weights, candidates, graph)
+  var paths = Paths.starts(weights, candidates, graph)
+  var queue = Queue.new(List.filled_by(weights.size, item => paths.rank(floor, item)))
+  loop {
+    invariant identical(paths.graph, graph) and paths.has_ranks(queue.ranks)
+    invariant every item in 0..weights.size { paths.hops(item) <= count_done(queue.is_done) }
+    invariant every item, is_done in queue.is_done { not is_done or paths.is_settled_at(item) }
+    invariant if graph.has_floor() { is_done_in_order(queue.ranks, queue.is_done) }
+    invariant Paths.improve.calls.size + edges_left(edges, queue.is_done) <= edge_count(candidates)
+    decreases weights.size - count_done(queue.is_done)
+
+    spec was_done = queue.is_done
+    from = queue.next() else return paths
+    proof edges_left_after(edges, was_done, from)
+    prove count_done(queue.is_done) == count_done(was_done) + 1
+    paths.follow(from, edges[from], floor, edit queue)
+  }
+}
+
+// Tries each edge from the item that has just left the queue.
+fn Paths.follow(edit self, from: Int, edges: [Edge], floor: [Int], edit queue: Queue)
+    fails NotAMatroid {
+  spec is_promised =
+    (old @graph).has_floor() and is_between(old queue.ranks, old queue.is_done, from)
+  proved require @graph.floor == floor and is_valid_floor(floor, @graph.size())
+  proved require @has_ranks(queue.ranks) and 0 <= from < @graph.size() and queue.is_done[from]
+  proved require @hops(from) < @graph.size()
+    and every edge in edges { is_edge_of(edge, from, @graph) }
+  claim never panics
+  claim terminates
+  claim identical(@graph, old @graph) and queue.is_done == old queue.is_done
+  claim if is_promised { succeeds and is_between(queue.ranks, queue.is_done, from) }
+  claim if succeeds {
+    @has_ranks(queue.ranks)
+      and @extends(old self, from, queue.is_done)
+      and every edge in edges { @is_relaxed(from, edge.to) }
+  }
+
+  claim Paths.improve.calls.size <= edges.size
+
+  for at, edge in edges {
+    invariant identical(@graph, old @graph) and queue.is_done == old queue.is_done
+    invariant @has_ranks(queue.ranks) and @extends(old self, from, queue.is_done)
+    invariant every tried in edges[..at] { @is_relaxed(from, tried.to) }
+    invariant if is_promised { is_between(queue.ranks, queue.is_done, from) }
+
+    if not @improve(from, edge) { continue }
+
+    // This edge leads downhill, so the chosen set wasn't the heaviest of its size.
+    if queue.is_done[edge.to] { fail NotAMatroid {} }
+    queue.lower(edge.to, @rank(floor, edge.to))
+  }
+}
+
+fn edges_from_each_item(
+  weights: [Int],
+  candidates: [Candidate],
+  graph: ProofOnly<Graph>,
+) -> List<List<Edge>> {
+  proved require graph.is_of(weights, candidates)
+  claim never panics
+  claim are_edges_of(result, graph) and result.sum(each => each.size) == edge_count(candidates)
+  claim every from in 0..weights.size {
+    every to in 0..weights.size { not graph.leads(from, to) or has_edge(result, from, to) }
+  }
+
+  var edges = List.filled(weights.size, List<Edge>())
+  for at, Candidate { item, first, second } in candidates {
+    invariant are_edges_of(edges, graph) and have_edges(edges, candidates[..at])
+    invariant edges.sum(each => each.size) == edge_count(candidates[..at])
+
+    prove graph.weight(item) == weights[item] and weights[item] <= Int.max_value()
+    if first is :blocked_by(blockers) {
+      for done, from in blockers {
+        invariant are_edges_of(edges, graph) and have_edges(edges, candidates[..at])
+        invariant every before in blockers[..done] { has_edge(edges, before, item) }
+        invariant edges.sum(each => each.size) == edge_count(candidates[..at]) + done
+
+        edges[from].push(Edge { to: item, length: 0 })
+      }
+    }
+
+    if second is :blocked_by(blockers) {
+      for done, to in blockers {
+        invariant are_edges_of(edges, graph) and have_edges(edges, candidates[..at])
+        invariant every from in first.blockers() { has_edge(edges, from, item) }
+        invariant every before in blockers[..done] { has_edge(edges, item, before) }
+        invariant edges.sum(each => each.size)
+          == edge_count(candidates[..at]) + first.blockers().size + done
+
+        edges[item].push(Edge { to, length: weights[to] - weights[item] })
+      }
+    }
+  }
+
+  edges
+}
+
+// Starting at any item for the cost of its weight never leads to a gain. It only gives a part to
+// the items that no real path reaches more cheaply.
+fn Paths.starts(weights: [Int], candidates: [Candidate], graph: ProofOnly<Graph>) -> Paths {
+  proved require graph.is_of(weights, candidates)
+  claim never panics
+  claim identical(result.graph, graph) and every item in 0..weights.size { result.hops(item) == 0 }
+
   var labels = weights.map(weight => Label { cost: max(weight, 0) })
   for at, candidate in candidates {
     invariant every item, label in labels {
@@ -70,106 +185,51 @@ pub fn Paths.search(weights: [Int], candidates: [Candidate], graph: ProofOnly<Gr
     if candidate.first is :free { labels[candidate.item].cost = 0 }
   }
 
-  // Each pass extends every best path by a hop or more, and the last finds nothing new.
-  var paths = Paths { labels, graph }
-  spec var passes = 0
-  loop {
-    // No path has as many hops as there are items, so this limits the passes.
-    invariant paths.is_settled_below(passes)
-    decreases weights.size - passes
-
-    if not paths.improve_all(weights, candidates, proof_only(passes)) { return paths }
-    spec passes += 1
-  }
+  Paths { labels, graph }
 }
 
-// Tries every edge once, and says whether any label changed.
-fn Paths.improve_all(
-  edit self,
-  weights: [Int],
-  candidates: [Candidate],
-  passes: ProofOnly<Int>,
-) -> Bool fails NotAMatroid {
-  proved require @graph.is_of(weights, candidates) and @is_settled_below(passes)
+fn Paths.rank(self, floor: [Int], item: Int) -> Rank {
+  Rank { height: @labels[item].cost - floor[item], hops: @labels[item].hops }
+}
+
+// Extends the best path to `from` by an edge, and says whether that beats the path that was known.
+fn Paths.improve(edit self, from: Int, edge: Edge) -> Bool fails NotAMatroid {
+  proved require is_edge_of(edge, from, @graph) and @hops(from) < @graph.size()
   claim never panics
   claim identical(@graph, old @graph)
-  claim if @graph.has_floor() { succeeds }
-  claim if succeeds {
-    if result { @is_settled_below(passes + 1) and passes < weights.size } else { @is_settled() }
+  claim if @graph.has_floor() { succeeds and not (result and @is_no_higher(edge.to, from)) }
+  claim if succeeds { @is_relaxed(from, edge.to) }
+  claim if succeeds and result {
+    @improves_on(old self, edge.to) and @hops(edge.to) == @hops(from) + 1
+  } else {
+    @labels == old @labels
   }
 
-  var is_changed = false
-  for at, Candidate { item, first, second } in candidates {
-    invariant identical(@graph, old @graph) and @is_settled_below(passes)
-    invariant not is_changed or passes < weights.size
-    invariant @has_tried(candidates[..at], passes, is_changed)
+  proof @graph.edge_changes_sides(from, edge.to)
+  proof @costs_are_above_floor()
+  prove @cost(from) <= @graph.start_cost(from)
+  cost = @labels[from].cost + edge.length
 
-    if first is :blocked_by(blockers) {
-      for done, blocker in blockers {
-        invariant identical(@graph, old @graph) and @is_settled_below(passes)
-        invariant not is_changed or passes < weights.size
-        invariant @has_tried(candidates[..at], passes, is_changed)
-        invariant every from in blockers[..done] { @is_tried(from, item, passes, is_changed) }
-
-        if @improve(blocker, item, @labels[blocker].cost, passes) { is_changed = true }
-      }
-    }
-
-    if second is :blocked_by(blockers) {
-      gain = @gain(weights, item)
-      for done, blocker in blockers {
-        invariant identical(@graph, old @graph) and @is_settled_below(passes)
-        invariant not is_changed or passes < weights.size
-        invariant @has_tried(candidates[..at], passes, is_changed)
-        invariant every from in first.blockers() { @is_tried(from, item, passes, is_changed) }
-        invariant every to in blockers[..done] { @is_tried(item, to, passes, is_changed) }
-        invariant gain == weights[item] - @cost(item)
-
-        proof @costs_are_above_floor()
-        prove @graph.leads(item, blocker)
-
-        // These swaps would gain weight without adding an item, so they'd have been made already.
-        if gain > weights[blocker] { fail NotAMatroid {} }
-        if @improve(item, blocker, weights[blocker] - gain, passes) { is_changed = true }
-      }
-    }
-  }
-
-  proof @every_edge_is_tried(weights, candidates, passes, is_changed)
-  is_changed
-}
-
-fn Paths.improve(edit self, from: Int, to: Int, cost: Int, passes: ProofOnly<Int>) -> Bool
-    fails NotAMatroid {
-  proved require @graph.leads(from, to) and @is_settled_below(passes)
-  proved require 0 <= cost == @cost(from) + @graph.length(from, to)
-  claim never panics
-  claim identical(@graph, old @graph) and @cost(from) == old @cost(from)
-  claim if @graph.has_floor() { succeeds }
-  claim if succeeds { @is_settled_below(passes) and @is_relaxed(from, to) }
-  claim if succeeds {
-    if result {
-      passes < @graph.size() and @extends(old self, passes)
-    } else {
-      @labels == old @labels
-    }
-  }
-
+  // These swaps would gain weight without adding an item, so they'd have been made already.
+  if cost < 0 { fail NotAMatroid {} }
   label = Label { cost, hops: @labels[from].hops + 1, previous: from }
-  if not label.is_better_than(@labels[to]) { return false }
-  proof if @graph.has_floor() {
-    improving_stays_above_floor(@labels, @graph, from, to, label)
-  }
-
-  // A path this long has an item twice. So a cycle of swaps gains weight, though the chosen set
-  // should be the heaviest of its size.
-  if label.hops >= @labels.size { fail NotAMatroid {} }
-  @labels[to] = label
+  if not label.is_better_than(@labels[edge.to]) { return false }
+  @labels[edge.to] = label
   true
 }
 
+// Raises each item's floor to its cost, but by no more than `limit`.
+pub fn Paths.raise(self, floor: [Int], limit: Int) -> List<Int> {
+  proved require is_valid_floor(floor, @graph.size()) and limit >= 0
+  claim never panics
+  claim is_valid_floor(result, floor.size)
+  claim every item, part in result { part == min(@cost(item), floor[item] + limit) }
+
+  List.filled_by(floor.size, item => floor[item] + min(@labels[item].cost - floor[item], limit))
+}
+
 // How much heavier the set gets by the best path that ends with adding this candidate.
-fn Paths.gain(self, weights: [Int], item: Int) -> Int { weights[item] - @labels[item].cost }
+pub fn Paths.gain(self, weights: [Int], item: Int) -> Int { weights[item] - @labels[item].cost }
 
 // The items on the path that gains the most, from its end to its start, or none if no path gains.
 pub fn Paths.best(self, weights: [Int], candidates: [Candidate]) -> List<Int>? {
@@ -206,6 +266,11 @@ pub fn Paths.first_weights(self) -> List<Int> {
 }
 
 // The terms below are for claims, and are never compiled.
+
+// All that's known of a floor if a rule isn't a matroid.
+pub spec fn is_valid_floor(floor: [Int], item_count: Int) -> Bool {
+  floor.size == item_count and every part in floor { part >= 0 }
+}
 
 spec fn edge_count(candidates: [Candidate]) -> Int {
   candidates.sum(each => each.first.blockers().size + each.second.blockers().size)

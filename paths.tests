@@ -18,3 +18,13 @@ test "a road of sites is quick to plan, with its rules in either order" {
   if each(false, true) { rules.reverse() }
   expect propose_within_limit(List.filled(n, 1), rules[0], rules[1]) == n / 2 + 1
 }
+
+// No two weights tie here, so the long paths can't be avoided.
+test "a road whose links are worth less and less is quick to plan" {
+  n = 120
+  weights = List.filled_by(n, item => 1_000_000 - item)
+  crews = Rule.quotas(List.filled_by(n, item => (item + 1) / 2), _ => 1)
+  links = List.filled_by(n, item => (if item % 2 == 0 { item / 2 } else { 0 }, item / 2 + 1))
+  expect propose_within_limit(weights, crews, Rule.acyclic(links))
+    == propose_within_limit(weights, Rule.acyclic(links), crews)
+}

@@ -7,7 +7,7 @@ import ./checker {
 }
 import ./exchange { Graph, blocks, is_free, is_listed }
 import ./fit { Fit }
-import ./paths { Candidate, NotAMatroid, Paths }
+import ./paths { Candidate, NotAMatroid, Paths, is_valid_floor }
 import ./proofs/chains { chain_stays_optimal, is_chain, is_swap }
 import ./proofs/swaps {
   gains_nothing, is_optimal, locally_optimal_is_optimal, optimal_gains_nothing,
@@ -36,17 +36,18 @@ pub fn propose(weights: [Int], first: Rule, second: Rule) -> Solution fails NotA
   var candidates = items_where(weights.size, item => weights[item] > 0).map(Candidate.new)
 
   // proofs/course.stet explains the floor and the toll.
+  var floor = List.filled(weights.size, 0), toll = Int.max_value()
   spec is_promised = are_matroids(weights, first, second)
-  spec var rounds = 0, floor = weights.map(_ => 0), toll = Int.max_value()
+  spec var rounds = 0
   proof if is_promised { starts_on_course(weights, first, second, floor) }
   loop {
     // This holds whatever the rules say, and the rest of the proof builds on it.
     invariant are_candidates(weights, is_chosen, candidates)
+    invariant is_valid_floor(floor, weights.size) and toll > 0
     invariant rounds == is_chosen.count(each => each)
     invariant Rule.ask.calls.size <= budget(weights.size, rounds)
     invariant if is_promised {
-      toll > 0
-        and is_on_course(weights, first, second, members(is_chosen), floor, toll)
+      is_on_course(weights, first, second, members(is_chosen), floor, toll)
         and every each in candidates { has_true_blockers(each, first, second, weights.size) }
     }
 
@@ -61,7 +62,7 @@ pub fn propose(weights: [Int], first: Rule, second: Rule) -> Solution fails NotA
       on_course_is_balanced(graph, first, second, chosen, toll)
     }
 
-    paths = Paths.search(weights, candidates, proof_only(graph))
+    paths = Paths.search(weights, candidates, floor, proof_only(graph))
     path = paths.best(weights, candidates) else {
       best = solution(weights, chosen, paths)
       proof if is_promised {
@@ -77,14 +78,19 @@ pub fn propose(weights: [Int], first: Rule, second: Rule) -> Solution fails NotA
     // A path that drops as many items as it adds would gain without growing the set. Refusing it
     // keeps the number of rounds within the number of items, whatever the rules say.
     if path.size % 2 == 0 { fail NotAMatroid {} }
+
+    // With two matroids the gains never rise, so the floors never fall.
+    gain = paths.gain(weights, path[0])
+    if gain > toll { fail NotAMatroid {} }
     proof path_alternates(paths, path)
     apply(path, edit is_chosen, edit candidates, proof_only(weights))
     proof if is_promised {
       path_stays_on_course(paths, first, second, chosen, path, toll, members(is_chosen))
     }
 
-    spec floor = next_floor(paths, toll - paths.gain_at(path[0]))
-    spec toll = paths.gain_at(path[0])
+    floor = paths.raise(floor, toll - gain)
+    prove floor == next_floor(paths, toll - gain)
+    toll = gain
     spec rounds += 1
   }
 }

@@ -1,4 +1,4 @@
-// Why the passes end with the best path to each item.
+// Why the search ends with the best path to each item.
 
 part of paths
 
@@ -14,7 +14,7 @@ spec fn is_label_of(labels: [Label], graph: Graph, item: Int, label: Label) -> B
   0 <= from < labels.size
     and graph.leads(from, item)
     and 0 <= label.cost < graph.start_cost(item)
-    and 0 < label.hops < labels.size
+    and label.hops > 0
     and is_no_worse(
       labels[from].cost + graph.length(from, item),
       labels[from].hops + 1,
@@ -23,74 +23,10 @@ spec fn is_label_of(labels: [Label], graph: Graph, item: Int, label: Label) -> B
     )
 }
 
-// After some passes, only a path with at least that many hops can be extended to a better one.
-spec fn Paths.is_settled_below(self, hops: Int) -> Bool {
-  every from in 0..@graph.size() {
-    every to in 0..@graph.size() {
-      not @graph.leads(from, to) or @hops(from) >= hops or @is_relaxed(from, to)
-    }
-  }
-}
-
-// Every label that has changed is better than it was, and has more than this many hops.
-spec fn Paths.extends(self, before: Paths, hops: Int) -> Bool {
-  every item in 0..@graph.size() {
-    (@cost(item) == before.cost(item) and @hops(item) == before.hops(item))
-      or (@hops(item) > hops
-        and is_no_worse(@cost(item), @hops(item), before.cost(item), before.hops(item)))
-  }
-}
-
-// An edge that this pass has tried stays relaxed, unless the pass has since changed its start.
-spec fn Paths.is_tried(self, from: Int, to: Int, passes: Int, is_changed: Bool) -> Bool {
-  @is_relaxed(from, to) or (is_changed and @hops(from) > passes)
-}
-
-spec fn Paths.has_tried(self, candidates: [Candidate], passes: Int, is_changed: Bool) -> Bool {
-  every each in candidates {
-    (every from in each.first.blockers() { @is_tried(from, each.item, passes, is_changed) })
-      and every to in each.second.blockers() { @is_tried(each.item, to, passes, is_changed) }
-  }
-}
-
-proof fn Paths.every_edge_is_tried(
-  self,
-  weights: [Int],
-  candidates: [Candidate],
-  passes: Int,
-  is_changed: Bool,
-) {
-  require @graph.is_of(weights, candidates), @has_tried(candidates, passes, is_changed)
-  claim every from in 0..@graph.size() {
-    every to in 0..@graph.size() {
-      not @graph.leads(from, to) or @is_tried(from, to, passes, is_changed)
-    }
-  }
-}
-
-// Measured from the floor, no edge lowers a cost, so each label on a path is below the next.
-spec fn is_below(labels: [Label], floor: [Int], a: Int, b: Int) -> Bool {
-  0 <= a < labels.size
-    and 0 <= b < labels.size
-    and labels.size == floor.size
-    and not is_no_worse(
-      labels[b].cost - floor[b],
-      labels[b].hops,
-      labels[a].cost - floor[a],
-      labels[a].hops,
-    )
-}
-
-spec fn count_below(labels: [Label], floor: [Int], item: Int) -> Int {
-  range_list(0, labels.size).count(other => is_below(labels, floor, other, item))
-}
-
-// A path has no more hops than there are labels below its end, so it has no item twice.
 spec fn are_above_floor(labels: [Label], graph: Graph) -> Bool {
   opaque
-  labels.size == graph.floor.size and every item, label in labels {
-    label.cost >= graph.floor[item] and label.hops <= count_below(labels, graph.floor, item)
-  }
+  labels.size == graph.floor.size
+    and every item, label in labels { label.cost >= graph.floor[item] }
 }
 
 pub proof fn Paths.costs_are_above_floor(self) {
@@ -99,35 +35,96 @@ pub proof fn Paths.costs_are_above_floor(self) {
   }
 }
 
-proof fn count_is_larger(items: [Int], at: Int, fewer: fn(Int) -> Bool, more: fn(Int) -> Bool) {
-  require 0 <= at < items.size, more(items[at]), not fewer(items[at])
-  require every item in items { more(item) or not fewer(item) }
-  claim items.count(fewer) < items.count(more)
+spec fn is_edge_of(edge: Edge, from: Int, graph: Graph) -> Bool {
+  0 <= edge.to < graph.size()
+    and graph.leads(from, edge.to)
+    and edge.length == graph.length(from, edge.to)
+    and graph.weight(edge.to) <= Int.max_value()
 }
 
-proof fn improving_stays_above_floor(
-  labels: [Label],
-  graph: Graph,
-  from: Int,
-  to: Int,
-  label: Label,
-) {
-  require graph.has_floor(), are_above_floor(labels, graph), graph.leads(from, to)
-  require labels.size == graph.size(), 0 <= from < labels.size, 0 <= to < labels.size, from != to
-  require label.cost == labels[from].cost + graph.length(from, to),
-    label.hops == labels[from].hops + 1
-  require not is_no_worse(labels[to].cost, labels[to].hops, label.cost, label.hops)
-  claim label.hops < labels.size and are_above_floor(labels.with_item_at(to, label), graph)
+spec fn are_edges_of(edges: [List<Edge>], graph: Graph) -> Bool {
+  edges.size == graph.size() and every from, each in edges {
+    every edge in each { is_edge_of(edge, from, graph) }
+  }
+}
 
-  floor = graph.floor
-  next = labels.with_item_at(to, label)
-  items = range_list(0, labels.size)
-  prove floor[to] <= floor[from] + graph.length(from, to)
-  count_is_larger(
-    items,
-    from,
-    other => is_below(labels, floor, other, from),
-    other => is_below(next, floor, other, to),
-  )
-  count_is_larger(items, to, other => is_below(next, floor, other, to), _ => true)
+spec fn has_edge(edges: [List<Edge>], from: Int, to: Int) -> Bool {
+  0 <= from < edges.size and any edge in edges[from] { edge.to == to }
+}
+
+spec fn have_edges(edges: [List<Edge>], candidates: [Candidate]) -> Bool {
+  every each in candidates {
+    (every from in each.first.blockers() { has_edge(edges, from, each.item) })
+      and every to in each.second.blockers() { has_edge(edges, each.item, to) }
+  }
+}
+
+// How many edges lead from items that aren't done.
+spec fn edges_left(edges: [List<Edge>], is_done: [Bool]) -> Int {
+  decreases edges.size
+  claim result >= 0
+  claim if not is_done.has(true) { result == edges.sum(each => each.size) }
+
+  last = edges.last() else return 0
+  at = edges.size - 1
+  edges_left(edges[..at], is_done) + if is_done.get(at) else false { 0 } else { last.size }
+}
+
+proof fn edges_left_after(edges: [List<Edge>], is_done: [Bool], item: Int) {
+  require 0 <= item < is_done.size, not is_done[item]
+  decreases edges.size
+  claim edges_left(edges, is_done.with_item_at(item, true))
+    == edges_left(edges, is_done) - if item < edges.size { edges[item].size } else { 0 }
+
+  if edges.size > 0 { edges_left_after(edges[..edges.size - 1], is_done, item) }
+}
+
+spec fn Paths.is_settled_at(self, from: Int) -> Bool {
+  every to in 0..@graph.size() { not @graph.leads(from, to) or @is_relaxed(from, to) }
+}
+
+// Only this item's label has changed, and it's no worse than it was.
+spec fn Paths.improves_on(self, before: Paths, item: Int) -> Bool {
+  is_no_worse(@cost(item), @hops(item), before.cost(item), before.hops(item))
+    and every other in 0..@graph.size() {
+      other == item or (@cost(other) == before.cost(other) and @hops(other) == before.hops(other))
+    }
+}
+
+spec fn Paths.height(self, item: Int) -> Int { @cost(item) - (@graph.floor.get(item) else 0) }
+
+spec fn Paths.is_no_higher(self, item: Int, other: Int) -> Bool {
+  is_no_worse(@height(item), @hops(item), @height(other), @hops(other))
+}
+
+spec fn Paths.has_ranks(self, ranks: [Rank]) -> Bool {
+  ranks.size == @graph.size()
+    and every item, rank in ranks { rank.height == @height(item) and rank.hops == @hops(item) }
+}
+
+spec fn count_done(is_done: [Bool]) -> Int { is_done.count(each => each) }
+
+spec fn is_done_in_order(ranks: [Rank], is_done: [Bool]) -> Bool {
+  ranks.size == is_done.size and every done in 0..ranks.size {
+    every other in 0..ranks.size {
+      not is_done[done] or is_done[other] or not ranks[other].is_below(ranks[done])
+    }
+  }
+}
+
+// This item is the highest that's done, and no higher than any that waits.
+spec fn is_between(ranks: [Rank], is_done: [Bool], item: Int) -> Bool {
+  0 <= item < ranks.size == is_done.size and every other, rank in ranks {
+    if is_done[other] { not ranks[item].is_below(rank) } else { not rank.is_below(ranks[item]) }
+  }
+}
+
+// Only waiting items have new labels. Each is one hop on from this item, and no worse than it was.
+spec fn Paths.extends(self, before: Paths, from: Int, is_done: [Bool]) -> Bool {
+  every item in 0..is_done.size {
+    (@cost(item) == before.cost(item) and @hops(item) == before.hops(item))
+      or (not is_done[item]
+        and @hops(item) == before.hops(from) + 1
+        and is_no_worse(@cost(item), @hops(item), before.cost(item), before.hops(item)))
+  }
 }

@@ -38,6 +38,15 @@ fn problems(n: Size) -> List<Problem> {
       first: random_links(edit rng, n, n / 2),
       second: random_links(edit rng, n, n / 2),
     },
+    // Each site along a road can be linked to the next or to a hub, so cycles and paths are long.
+    Problem {
+      name: "road",
+      weights: List.filled(n, 1),
+      first: Rule.quotas(List.filled_by(n, item => (item + 1) / 2), _ => 1),
+      second: Rule.acyclic(
+        List.filled_by(n, item => (item / 2, if item % 2 == 0 { item / 2 + 1 } else { n }))
+      ),
+    },
     // Each item of one kind outweighs all of the other, but takes up both of the places that two of
     // those could use. So the last rounds all swap items out of groups that are large and full.
     Problem {

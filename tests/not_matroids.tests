@@ -29,3 +29,8 @@ test "a cycle of swaps that gains weight is reported at once" {
   second = refusing([[1, 2], [0, 1, 2, 3]])
   expect matroid.heaviest(weights, first, second) fails NotAMatroid {}
 }
+
+// The floors would then fall, and could go below 0.
+test "a path that gains more than the last one did is reported" {
+  expect matroid.heaviest([1, 4, 4, 1], refusing([[1, 3]]), refusing([[1, 2]])) fails NotAMatroid {}
+}
