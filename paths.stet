@@ -237,6 +237,7 @@ pub fn Paths.best(self, weights: [Int], candidates: [Candidate]) -> List<Int>? {
   claim never panics
   claim terminates
   claim if result is some(path) { @is_best_path(path) } else { @gains_at_most(0) }
+  claim if result is some(path) { @is_nearest_end(path[0]) }
 
   ends = candidates.filter_map(each => if each.second is :free { some(each.item) } else { none })
   prove every end in ends { is_free(@graph.second, end) }
@@ -303,6 +304,13 @@ pub spec fn Paths.is_settled(self) -> Bool {
 
 pub spec fn Paths.gains_at_most(self, limit: Int) -> Bool {
   every end in 0..@graph.size() { not is_free(@graph.second, end) or @gain_at(end) <= limit }
+}
+
+// No path with fewer swaps gains as much as the one that ends here.
+spec fn Paths.is_nearest_end(self, item: Int) -> Bool {
+  every end in 0..@graph.size() {
+    if is_free(@graph.second, end) and @hops(end) < @hops(item) { @gain_at(end) < @gain_at(item) }
+  }
 }
 
 // The best path to an item ends with this edge.
