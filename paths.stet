@@ -232,6 +232,7 @@ pub fn Paths.raise(self, floor: [Int], limit: Int) -> List<Int> {
 pub fn Paths.gain(self, weights: [Int], item: Int) -> Int { weights[item] - @labels[item].cost }
 
 // The items on the path that gains the most, from its end to its start, or none if no path gains.
+// In a tie it's the shortest, since each item that's dropped means finding blockers again.
 pub fn Paths.best(self, weights: [Int], candidates: [Candidate]) -> List<Int>? {
   proved require @graph.is_of(weights, candidates) and @is_settled()
   claim never panics
@@ -242,7 +243,7 @@ pub fn Paths.best(self, weights: [Int], candidates: [Candidate]) -> List<Int>? {
   ends = candidates.filter_map(each => if each.second is :free { some(each.item) } else { none })
   prove every end in ends { is_free(@graph.second, end) }
   prove every end in 0..weights.size { ends.has(end) or not is_free(@graph.second, end) }
-  var item = try ends.max_by(end => @gain(weights, end))
+  var item = try ends.max_by(end => (@gain(weights, end), -@labels[end].hops))
   if @gain(weights, item) == 0 { return none }
 
   var path: List<Int> = [item]
