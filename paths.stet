@@ -67,20 +67,22 @@ pub fn Paths.search(
   edges = edges_from_each_item(weights, candidates, graph)
   var paths = Paths.starts(weights, candidates, graph)
   var queue = Queue.new(List.filled_by(weights.size, item => paths.rank(floor, item)))
-  loop {
+  for done_count in 0..weights.size {
+    invariant count_done(queue.is_done) == done_count
     invariant identical(paths.graph, graph) and paths.has_ranks(queue.ranks)
-    invariant every item in 0..weights.size { paths.hops(item) <= count_done(queue.is_done) }
+    invariant every item in 0..weights.size { paths.hops(item) <= done_count }
     invariant every item, is_done in queue.is_done { not is_done or paths.is_settled_at(item) }
     invariant if graph.has_floor() { is_done_in_order(queue.ranks, queue.is_done) }
     invariant Paths.improve.calls.size + edges_left(edges, queue.is_done) <= edge_count(candidates)
-    decreases weights.size - count_done(queue.is_done)
 
     spec was_done = queue.is_done
-    from = queue.next() else return paths
+    from = queue.next()
     proof edges_left_after(edges, was_done, from)
     prove count_done(queue.is_done) == count_done(was_done) + 1
     paths.follow(from, edges[from], floor, edit queue)
   }
+
+  paths
 }
 
 // Tries each edge from the item that has just left the queue.

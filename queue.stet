@@ -40,18 +40,13 @@ pub fn Queue.lower(edit self, item: Int, rank: Rank) {
 }
 
 // Returns a waiting item of the lowest rank, which is then done.
-pub fn Queue.next(edit self) -> Int? {
+pub fn Queue.next(edit self) -> Int {
+  proved require @is_done.has(false)
   claim never panics
   claim terminates
-  claim @ranks == old @ranks
-  claim if result is some(item) {
-    0 <= item < @is_done.size
-      and not (old @is_done)[item]
-      and @is_done == (old @is_done).with_item_at(item, true)
-      and every other, rank in @ranks { @is_done[other] or not rank.is_below(@ranks[item]) }
-  } else {
-    @is_done == old @is_done and not @is_done.has(false)
-  }
+  claim @ranks == old @ranks and 0 <= result < @ranks.size
+  claim not (old @is_done)[result] and @is_done == (old @is_done).with_item_at(result, true)
+  claim every other, rank in @ranks { @is_done[other] or not rank.is_below(@ranks[result]) }
 
   loop {
     invariant @is_done == old @is_done and is_heap(@turns.items(), comes_first)
@@ -59,7 +54,7 @@ pub fn Queue.next(edit self) -> Int? {
     decreases @turns.size
 
     spec before = @turns.items()
-    turn = try @turns.pop(comes_first)
+    turn = @turns.pop(comes_first) else panic("a waiting item has a turn")
     proof first_turn_is_lowest(before, @turns.items(), turn, @ranks, @is_done)
     if not @is_done[turn.item] {
       @is_done[turn.item] = true
