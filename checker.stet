@@ -104,7 +104,7 @@ fn check_is_best(rule: Rule, side: Side, weights: [Int], items: [Int]) fails Fla
   claim succeeds or fails :not_allowed(_) | :not_best(_)
   claim Rule.ask.calls.size <= weights.size + 1
 
-  if not rule.ask(items) { fail :not_allowed(side) }
+  if not rule.ask(items, proof_only(weights.size)) { fail :not_allowed(side) }
   best = greedy(rule, weights)
   if total_weight(weights, best) > total_weight(weights, items) { fail :not_best(side) }
 }
@@ -128,7 +128,7 @@ fn greedy(rule: Rule, weights: [Int]) -> List<Int> {
     invariant every pick in picks { order[..at].has(pick) }
     invariant is_set(picks, weights.size)
 
-    if weights[item] > 0 and rule.allows_with(picks, item) {
+    if weights[item] > 0 and rule.allows_with(picks, item, proof_only(weights.size)) {
       proof taking_stays_greedy(rule, weights, picks, order, at)
       picks.push(item)
     }

@@ -25,7 +25,7 @@ pub fn find(rule: Rule, chosen: [Int], item: Int, n: ProofOnly<Size>) -> Fit {
   claim if rule.is_matroid(n) and rule.permits(chosen, n) { result.is_true(rule, chosen, item, n) }
   claim Rule.ask.calls.size <= 2 * chosen.size + 1
 
-  if rule.allows_with(chosen, item) { return :free }
+  if rule.allows_with(chosen, item, n) { return :free }
   :blocked_by(rule.known_blockers(chosen, item, n) else search_for_blockers(rule, chosen, item, n))
 }
 
@@ -51,7 +51,7 @@ fn search_for_blockers(rule: Rule, chosen: [Int], item: Int, n: ProofOnly<Size>)
 
     prove from == done
     proof range_has_no_blocker(rule, n, chosen, item, from, to)
-    if from == to or not rule.allows_with(chosen[..from] + chosen[to..], item) {
+    if from == to or not rule.allows_with(chosen[..from] + chosen[to..], item, n) {
       prove every at in from..to { not blockers.has(chosen[at]) }
       spec done = to
       continue

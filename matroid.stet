@@ -8,6 +8,7 @@ import ./paths
 import ./quotas
 import ./rule
 import ./search { is_ascending, outweighs_smaller_sets }
+import ./sets { is_set }
 
 pub type Rule = rule.Rule
 pub type Quota = quotas.Quota
@@ -40,6 +41,7 @@ pub fn heaviest(weights: [Int], first: Rule, second: Rule) -> Solution
     is_ascending(result.items) and every item in result.items { weights[item] > 0 }
   }
 
+  claim before Rule.ask(_, items, _) { is_set(items, weights.size) }
   claim Rule.ask.calls.size <= (weights.size + 1).power(3) + 2 * weights.size + 2
 
   first.check_item_count(:first, weights.size)
@@ -72,6 +74,7 @@ pub fn check(weights: [Int], first: Rule, second: Rule, solution: Solution)
     is_unbeaten(weights, first, second, solution.weight)
   }
 
+  claim before Rule.ask(_, items, _) { is_set(items, weights.size) }
   claim Rule.ask.calls.size <= 2 * weights.size + 2
 
   checker.check(weights, first, second, solution)

@@ -75,19 +75,20 @@ pub fn Rule.allows(self, items: [Int]) -> Bool {
   }
 }
 
-// The search and the checker make all of their rule tests here, so that claims can count them. A
-// custom rule's own calls of `allows` aren't counted.
-internal fn Rule.ask(self, items: [Int]) -> Bool {
-  proved require @knows(items)
+// The search and the checker make all of their rule tests here, so that claims can count them, and
+// so that a rule is only asked about sets of the problem's `n` items. A custom rule's own calls of
+// `allows` aren't counted.
+internal fn Rule.ask(self, items: [Int], n: ProofOnly<Size>) -> Bool {
+  proved require @is_for(n) and is_set(items, n)
   claim result == @is_obeyed_by(items)
 
   @allows(items)
 }
 
-internal fn Rule.allows_with(self, items: [Int], item: Int) -> Bool {
-  proved require @knows(items + [item])
+internal fn Rule.allows_with(self, items: [Int], item: Int, n: ProofOnly<Size>) -> Bool {
+  proved require @is_for(n) and is_set(items + [item], n)
 
-  @ask(items + [item])
+  @ask(items + [item], n)
 }
 
 // For an item that can't be added to an allowed set, the items that it could replace. It's none for
@@ -129,11 +130,6 @@ internal fn Rule.check_item_count(self, side: Side, weight_count: Int) fails Wro
 
 pub spec fn Rule.is_for(self, item_count: Int) -> Bool {
   @item_count() is none or (@item_count() is some(count) and count == item_count)
-}
-
-pub spec fn Rule.knows(self, items: [Int]) -> Bool {
-  count = @item_count() else return true
-  every item in items { 0 <= item < count }
 }
 
 pub spec fn Rule.is_obeyed_by(self, items: [Int]) -> Bool {
