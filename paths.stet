@@ -207,9 +207,6 @@ fn Paths.improve(edit self, from: Int, edge: Edge) -> Bool fails NotAMatroid {
     @labels == old @labels
   }
 
-  proof @graph.edge_changes_sides(from, edge.to)
-  proof @costs_are_above_floor()
-  prove @cost(from) <= @graph.start_cost(from)
   cost = @labels[from].cost + edge.length
 
   // These swaps would gain weight without adding an item, so they'd have been made already.
@@ -243,7 +240,6 @@ pub fn Paths.best(self, weights: [Int], candidates: [Candidate]) -> List<Int>? {
   claim if result is some(path) { @is_nearest_end(path[0]) }
 
   ends = candidates.filter_map(each => if each.second is :free { some(each.item) } else { none })
-  prove every end in ends { is_free(@graph.second, end) }
   prove every end in 0..weights.size { ends.has(end) or not is_free(@graph.second, end) }
   var item = try ends.max_by(end => (@gain(weights, end), -@labels[end].hops))
   if @gain(weights, item) == 0 { return none }

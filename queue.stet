@@ -22,7 +22,6 @@ pub fn Queue.new(ranks: [Rank]) -> Queue {
   claim result.ranks == ranks and not result.is_done.has(true)
 
   turns = List.filled_by(ranks.size, item => Turn { rank: ranks[item], item })
-  prove every item in 0..ranks.size { turns[item].item == item and turns[item].rank == ranks[item] }
   Queue {
     turns: Heap.of(turns, comes_first),
     is_done: List.filled(ranks.size, false),
@@ -50,12 +49,9 @@ pub fn Queue.next(edit self) -> Int {
 
   loop {
     invariant @is_done == old @is_done and is_heap(@turns.items(), comes_first)
-    invariant are_turns(@turns.items(), @ranks, @is_done)
     decreases @turns.size
 
-    spec before = @turns.items()
     turn = @turns.pop(comes_first) else panic("a waiting item has a turn")
-    proof first_turn_is_lowest(before, @turns.items(), turn, @ranks, @is_done)
     if not @is_done[turn.item] {
       @is_done[turn.item] = true
       return turn.item
@@ -74,18 +70,4 @@ spec fn are_turns(turns: [Turn], ranks: [Rank], is_done: [Bool]) -> Bool {
     and every item, rank in ranks {
       is_done[item] or any turn in turns { turn.item == item and turn.rank == rank }
     }
-}
-
-proof fn first_turn_is_lowest(
-  turns: [Turn],
-  rest: [Turn],
-  first: Turn,
-  ranks: [Rank],
-  is_done: [Bool],
-) {
-  require are_turns(turns, ranks, is_done), is_permutation(rest + [first], turns)
-  require is_minimum(first, turns, comes_first)
-  claim 0 <= first.item < ranks.size
-  claim are_turns(rest, ranks, is_done.with_item_at(first.item, true))
-  claim every other, rank in ranks { is_done[other] or not rank.is_below(ranks[first.item]) }
 }

@@ -297,7 +297,6 @@ proof fn path_stays_on_course(
   // Along the path the new parts are the costs, so each swap trades one part for an equal one.
   prove every at, item in path { part_of(parts, item) == paths.cost(item) } by {
     path_is_near_floor(paths, path, toll, at)
-    step_of_path(paths, path, at)
   }
 
   path_is_first_chain(paths, first, second, chosen, path, parts)

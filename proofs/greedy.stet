@@ -80,7 +80,6 @@ proof fn first_picks_outweigh(rule: Rule, weights: [Int], picks: [Int], seen: [I
   n = weights.size
   if other.size > 0 {
     k = min(other.size - 1, picks.size)
-    rule.shrink(n, picks[..k], picks)
 
     // This is where the third condition of a matroid is needed.
     rule.grow(n, picks[..k], other)

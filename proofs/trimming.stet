@@ -124,8 +124,6 @@ proof fn Forest.trimming_keeps_cycles(self, links: [Int], left: [Int], node: Int
     @lone_node(rest, node, @far_end(left[at], node))
     @can_shrink(left, rest + [left[at]])
   }
-
-  prove every link in left { link == left[at] or rest.has(link) }
 }
 
 // In a forest, any link at a node leads on to a dead end somewhere else.
