@@ -70,9 +70,11 @@ For n items, the search makes at most (n + 1)³ rule tests whatever the weights,
 
 | Problem | 500 items | 900 items |
 |-|-:|-:|
-| Ready-made rules | 0.01 to 0.1 s | 0.05 to 0.6 s |
-| The same as custom rules, apart from the next row | 0.01 to 0.8 s | 0.06 to 5 s |
-| Custom rules with full groups of hundreds of items, built to force many swaps | 10 s | 95 s |
+| Ready-made rules | 0.02 to 0.2 s | 0.1 to 1 s |
+| The same as custom rules, apart from the next row | 0.02 to 1 s | 0.1 to 7 s |
+| Custom rules with full groups of hundreds of items, built to force many swaps | 12 s | 120 s |
+
+Use a ready-made rule where one fits. A custom rule is slowest when an item could replace any of hundreds of chosen ones, since only tests can find those. Ordinary problems can be like that: with two rules of deadlines like the demo's, 900 random jobs take 4 to 20 s.
 
 ## What's proved
 The ready-made rules:
@@ -89,13 +91,15 @@ Whatever the rules answer:
 - `heaviest` fails with `WrongItemCount` exactly when a ready-made rule is for another number of items.
 - `heaviest` and `check` always end, and never panic or overflow, for any weights and any solution.
 - The search makes at most (n + 1)³ rule tests, and the checker at most 2n + 2. `heaviest` runs both.
+- Your function is only asked about items that have a weight, with none repeated.
+- Each round of the search, which adds one item, tries each possible swap at most once.
 
 proved.stet puts these together for choosing cables, in terms of just the cables and their suppliers.
 
 Where the proofs stop:
 - They can't tell whether your own rule is a matroid, and they take it that your function returns. If it panics or never ends, so does the call. Any table of allowed sets stands in for it.
 - They're made for groups and nodes that are Texts or Ints. The code is the same for other types.
-- They take Stet's libraries as given, such as its Map, sort and UnionFind, and don't cover running out of memory.
+- They take Stet's libraries as given, such as its Map, Heap, sort and UnionFind, and don't cover running out of memory.
 - They say nothing about calling `allows` yourself with a repeated or unknown item.
 
 A program that imports the package proves some of these again for its own rules, which takes about 15 seconds the first time.
@@ -103,7 +107,8 @@ A program that imports the package proves some of these again for its own rules,
 ## What's only tested
 - Which `Flaw` a wrong solution gets, and the words of each failure.
 - Which rules that aren't matroids are caught out.
-- That every rule test goes through `Rule.ask`, which is where the proofs count them.
+- That every rule test goes through `Rule.ask`, which is where the proofs count them and look at their items.
+- That the rule tests are usually far fewer than their limit, which is loose.
 - That 500 items are solved, by test/large.stet. It prints the times above, and sets no limit on them.
 
 As a check on the claims themselves, results are also compared with trying every subset for up to 8 items.
