@@ -1,30 +1,39 @@
 import ./rule { Rule }
 import ./search { propose }
 
-// A round has at most n²/2 edges, since each joins a chosen item to a candidate under one of two
-// rules. The sets here have at most half of the items, which makes under n³/4 in all.
-fn propose_within_limit(weights: [Int], first: Rule, second: Rule) -> i128 {
-  tested claim Paths.improve.calls.size <= weights.size.power(3) / 4
-
-  propose(weights, first, second).weight
-}
+const link_count = 120
 
 // Each site along a road can be linked to the next or to a hub, and each crew can lay one of two
 // links. So cycles are long, and the best paths run against the order of the items.
+fn plan_road(has_ties: Bool, is_swapped: Bool) -> i128 {
+  // A round has at most n²/2 edges, since each joins a chosen item to a candidate under one of two
+  // rules. The sets here have about half of the items, which makes under n³/4 in all.
+  tested claim Paths.improve.calls.size <= link_count.power(3) / 4
+
+  items = List.filled_by(link_count, item => item)
+  weights = items.map(item => if has_ties { 1 } else { 1_000_000 - item })
+  links = items.map(item => {
+    site = item / 2
+    if item % 2 == 0 {
+      (site, site + 1)
+    } else if has_ties {
+      (site, link_count)
+    } else {
+      (0, site + 1)
+    }
+  })
+
+  var rules = [Rule.quotas(items.map(item => (item + 1) / 2), _ => 1), Rule.acyclic(links)]
+  if is_swapped { rules.reverse() }
+  propose(weights, rules[0], rules[1]).weight
+}
+
 test "a road of sites is quick to plan, with its rules in either order" {
-  n = 120
-  links = List.filled_by(n, item => (item / 2, if item % 2 == 0 { item / 2 + 1 } else { n }))
-  var rules = [Rule.quotas(List.filled_by(n, item => (item + 1) / 2), _ => 1), Rule.acyclic(links)]
-  if each(false, true) { rules.reverse() }
-  expect propose_within_limit(List.filled(n, 1), rules[0], rules[1]) == n / 2 + 1
+  expect plan_road(has_ties: true, is_swapped: each(false, true)) == link_count / 2 + 1
 }
 
 // No two weights tie here, so the long paths can't be avoided.
 test "a road whose links are worth less and less is quick to plan" {
-  n = 120
-  weights = List.filled_by(n, item => 1_000_000 - item)
-  crews = Rule.quotas(List.filled_by(n, item => (item + 1) / 2), _ => 1)
-  links = List.filled_by(n, item => (if item % 2 == 0 { item / 2 } else { 0 }, item / 2 + 1))
-  expect propose_within_limit(weights, crews, Rule.acyclic(links))
-    == propose_within_limit(weights, Rule.acyclic(links), crews)
+  expect plan_road(has_ties: false, is_swapped: false)
+    == plan_road(has_ties: false, is_swapped: true)
 }

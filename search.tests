@@ -30,20 +30,23 @@ test "the search makes at most (n + 1)^3 rule tests" (drawn: List<u8>, seed: u32
 
 fn obeys(items: [Int], rule: Rule) -> Bool { rule.allows(items) }
 
-// With no swaps, each of n rounds tests at most n items under two rules, and each item's blockers
-// are found once, in at most 2n tests.
-fn propose_without_swaps(weights: [Int], first: Rule, second: Rule) -> i128 {
-  tested claim Rule.ask.calls.size <= 4 * weights.size.power(2)
-
-  propose(weights, Rule.custom(obeys(_, first)), Rule.custom(obeys(_, second))).weight
-}
+const link_count = 120
 
 // Each site along a road can be linked to the next or to a hub, and each crew can lay one of two
 // links. Some link can always be added as it is, but a long chain of swaps would gain as much.
-test "equal weights don't lead to needless swaps" {
-  n = 120
+fn plan_road_of_equal_links(is_swapped: Bool) -> i128 {
+  // With no swaps, each of n rounds tests at most n items under two rules, and each item's blockers
+  // are found once, in at most 2n tests.
+  tested claim Rule.ask.calls.size <= 4 * link_count.power(2)
+
+  n = link_count
   links = List.filled_by(n, item => (item / 2, if item % 2 == 0 { item / 2 + 1 } else { n }))
   var rules = [Rule.quotas(List.filled_by(n, item => (item + 1) / 2), _ => 1), Rule.acyclic(links)]
-  if each(false, true) { rules.reverse() }
-  expect propose_without_swaps(List.filled(n, 1), rules[0], rules[1]) == n / 2 + 1
+  if is_swapped { rules.reverse() }
+  first = Rule.custom(obeys(_, rules[0]))
+  propose(List.filled(n, 1), first, Rule.custom(obeys(_, rules[1]))).weight
+}
+
+test "equal weights don't lead to needless swaps" {
+  expect plan_road_of_equal_links(each(false, true)) == link_count / 2 + 1
 }
