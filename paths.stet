@@ -34,13 +34,13 @@ NotAMatroid is Shown {
 }
 
 // The best path that's known to an item.
-type Label { cost: Int, hops: Int = 0, previous: Int? = none }
+type Label { cost: i128, hops: Int = 0, previous: Int? = none }
 
 // Of two paths that cost the same, only the shorter is sure to keep both rules when it's applied.
 fn Label.is_better_than(self, other: Label) -> Bool { (@cost, @hops) < (other.cost, other.hops) }
 
 // A step to another item, and what it adds to a path's cost.
-data Edge { to: Int, length: Int }
+data Edge { to: Int, length: i128 }
 
 pub type Paths { labels: List<Label>, pub readonly graph: ProofOnly<Graph> }
   claim are_labels_of(@labels, @graph)
@@ -49,9 +49,9 @@ pub type Paths { labels: List<Label>, pub readonly graph: ProofOnly<Graph> }
 // Each cost stays between 0 and its item's weight, or at 0 for an item of no positive weight, so
 // nothing here can overflow.
 pub fn Paths.search(
-  weights: [Int],
+  weights: [i128],
   candidates: [Candidate],
-  floor: [Int],
+  floor: [i128],
   graph: ProofOnly<Graph>,
 ) -> Paths fails NotAMatroid {
   proved require graph.is_of(weights, candidates) and graph.floor == floor
@@ -86,7 +86,7 @@ pub fn Paths.search(
 }
 
 // Tries each edge from the item that has just left the queue.
-fn Paths.follow(edit self, from: Int, edges: [Edge], floor: [Int], edit queue: Queue)
+fn Paths.follow(edit self, from: Int, edges: [Edge], floor: [i128], edit queue: Queue)
     fails NotAMatroid {
   spec is_promised =
     (old @graph).has_floor() and is_between(old queue.ranks, old queue.is_done, from)
@@ -121,7 +121,7 @@ fn Paths.follow(edit self, from: Int, edges: [Edge], floor: [Int], edit queue: Q
 }
 
 fn edges_from_each_item(
-  weights: [Int],
+  weights: [i128],
   candidates: [Candidate],
   graph: ProofOnly<Graph>,
 ) -> List<List<Edge>> {
@@ -137,7 +137,7 @@ fn edges_from_each_item(
     invariant are_edges_of(edges, graph) and have_edges(edges, candidates[..at])
     invariant edges.sum(each => each.size) == edge_count(candidates[..at])
 
-    prove graph.weight(item) == weights[item] and weights[item] <= Int.max_value()
+    prove graph.weight(item) == weights[item] and weights[item] <= i128.max_value()
     if first is :blocked_by(blockers) {
       for done, from in blockers {
         invariant are_edges_of(edges, graph) and have_edges(edges, candidates[..at])
@@ -166,7 +166,7 @@ fn edges_from_each_item(
 
 // Starting at any item for the cost of its weight never leads to a gain. It only gives a part to
 // the items that no real path reaches more cheaply.
-fn Paths.starts(weights: [Int], candidates: [Candidate], graph: ProofOnly<Graph>) -> Paths {
+fn Paths.starts(weights: [i128], candidates: [Candidate], graph: ProofOnly<Graph>) -> Paths {
   proved require graph.is_of(weights, candidates)
   claim never panics
   claim identical(result.graph, graph) and every item in 0..weights.size { result.hops(item) == 0 }
@@ -190,7 +190,7 @@ fn Paths.starts(weights: [Int], candidates: [Candidate], graph: ProofOnly<Graph>
   Paths { labels, graph }
 }
 
-fn Paths.rank(self, floor: [Int], item: Int) -> Rank {
+fn Paths.rank(self, floor: [i128], item: Int) -> Rank {
   Rank { height: @labels[item].cost - floor[item], hops: @labels[item].hops }
 }
 
@@ -218,7 +218,7 @@ fn Paths.improve(edit self, from: Int, edge: Edge) -> Bool fails NotAMatroid {
 }
 
 // Raises each item's floor to its cost, but by no more than `limit`.
-pub fn Paths.raise(self, floor: [Int], limit: Int) -> List<Int> {
+pub fn Paths.raise(self, floor: [i128], limit: i128) -> List<i128> {
   proved require is_valid_floor(floor, @graph.size()) and limit >= 0
   claim never panics
   claim is_valid_floor(result, floor.size)
@@ -228,11 +228,11 @@ pub fn Paths.raise(self, floor: [Int], limit: Int) -> List<Int> {
 }
 
 // How much heavier the set gets by the best path that ends with adding this candidate.
-pub fn Paths.gain(self, weights: [Int], item: Int) -> Int { weights[item] - @labels[item].cost }
+pub fn Paths.gain(self, weights: [i128], item: Int) -> i128 { weights[item] - @labels[item].cost }
 
 // The items on the path that gains the most, from its end to its start, or none if no path gains.
 // In a tie it's the shortest, since each item that's dropped means finding blockers again.
-pub fn Paths.best(self, weights: [Int], candidates: [Candidate]) -> List<Int>? {
+pub fn Paths.best(self, weights: [i128], candidates: [Candidate]) -> List<Int>? {
   proved require @graph.is_of(weights, candidates) and @is_settled()
   claim never panics
   claim terminates
@@ -258,7 +258,7 @@ pub fn Paths.best(self, weights: [Int], candidates: [Candidate]) -> List<Int>? {
   path
 }
 
-pub fn Paths.first_weights(self) -> List<Int> {
+pub fn Paths.first_weights(self) -> List<i128> {
   claim result.size == @graph.size()
   claim every item, part in result { part == @cost(item) and 0 <= part <= @graph.start_cost(item) }
 

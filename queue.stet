@@ -1,6 +1,6 @@
 // Hands out each item once, from the lowest rank up. An item's rank can be lowered while it waits.
 
-pub data Rank { height: Int, hops: Int }
+pub data Rank { height: i128, hops: Int }
 
 pub fn Rank.is_below(self, other: Rank) -> Bool { (@height, @hops) < (other.height, other.hops) }
 

@@ -18,6 +18,9 @@ import ./sets { is_set }
 
 part proofs/course, proofs/rounds
 
+// Where the search ended. The parts are as a Solution's are.
+pub data Outcome { items: List<Int>, first_weights: List<i128>, second_weights: List<i128> }
+
 // The caller has to check the result, since it means nothing unless both rules are matroids.
 pub fn propose(weights: [Int], first: Rule, second: Rule) -> Solution fails NotAMatroid {
   proved require first.is_for(weights.size) and second.is_for(weights.size)
@@ -25,6 +28,30 @@ pub fn propose(weights: [Int], first: Rule, second: Rule) -> Solution fails NotA
   claim if are_matroids(weights, first, second) {
     succeeds
       and is_certified(weights, first, second, result)
+      and outweighs_smaller_sets(weights, first, second, result.items)
+  }
+
+  claim Rule.ask.calls.size <= (weights.size + 1).power(3)
+
+  wide_weights = weights.map(weight => i128(weight))
+  prove wide_weights == weights
+  outcome = run(wide_weights, first, second)
+
+  // Each part is between 0 and its item's weight, so it fits an Int.
+  first_weights = outcome.first_weights.map(part => Int(part))
+  second_weights = outcome.second_weights.map(part => Int(part))
+  prove first_weights == outcome.first_weights and second_weights == outcome.second_weights
+  weight = total_weight(weights, outcome.items)
+  Solution { items: outcome.items, weight, first_weights, second_weights }
+}
+
+// The search itself. Its weights are wide enough for a caller to add a bonus to any Int.
+pub fn run(weights: [i128], first: Rule, second: Rule) -> Outcome fails NotAMatroid {
+  proved require first.is_for(weights.size) and second.is_for(weights.size)
+  claim if succeeds { result.is_tidy(weights) }
+  claim if are_matroids(weights, first, second) {
+    succeeds
+      and result.is_best(first, second)
       and outweighs_smaller_sets(weights, first, second, result.items)
   }
 
@@ -36,7 +63,7 @@ pub fn propose(weights: [Int], first: Rule, second: Rule) -> Solution fails NotA
   var candidates = items_where(weights.size, item => weights[item] > 0).map(Candidate.new)
 
   // proofs/course.stet explains the floor and the toll.
-  var floor = List.filled(weights.size, 0), toll = Int.max_value()
+  var floor = List.filled(weights.size, i128(0)), toll = i128.max_value()
   spec is_promised = are_matroids(weights, first, second)
   spec var rounds = 0
   proof if is_promised { starts_on_course(weights, first, second, floor) }
@@ -64,7 +91,7 @@ pub fn propose(weights: [Int], first: Rule, second: Rule) -> Solution fails NotA
 
     paths = Paths.search(weights, candidates, floor, proof_only(graph))
     path = paths.best(weights, candidates) else {
-      best = solution(weights, chosen, paths)
+      best = outcome_of(weights, chosen, paths)
       proof if is_promised {
         no_gain_is_certified(paths, first, second, best)
         on_course_is_smallest(weights, first, second, chosen, floor, toll)
@@ -108,7 +135,7 @@ fn refresh(
   second: Rule,
   chosen: [Int],
   is_chosen: [Bool],
-  weights: ProofOnly<List<Int>>,
+  weights: ProofOnly<List<i128>>,
 ) {
   spec tests_each = 2 * (2 * chosen.size + 1)
   spec is_promised = first.is_matroid(is_chosen.size)
@@ -142,7 +169,7 @@ fn apply(
   path: [Int],
   edit is_chosen: List<Bool>,
   edit candidates: List<Candidate>,
-  weights: ProofOnly<List<Int>>,
+  weights: ProofOnly<List<i128>>,
 ) {
   proved require are_candidates(weights, is_chosen, candidates)
   proved require alternates(path, weights, is_chosen) and path.size % 2 == 1
@@ -189,16 +216,16 @@ fn items_where(item_count: Size, matches: fn(Int) -> Bool) -> List<Int> {
   List.filled_by(item_count, item => item).filter(matches)
 }
 
-fn solution(weights: [Int], chosen: [Int], paths: Paths) -> Solution {
+fn outcome_of(weights: [i128], chosen: [Int], paths: Paths) -> Outcome {
   proved require paths.graph.weights == weights and is_set(chosen, weights.size)
   claim never panics
-  claim result.items == chosen and result.weight == weight_of(weights, chosen)
+  claim result.items == chosen
   claim is_split(weights, result.first_weights, result.second_weights)
   claim every item, part in result.first_weights { part == paths.cost(item) }
 
   first_weights = paths.first_weights()
   second_weights = List.filled_by(weights.size, item => weights[item] - first_weights[item])
-  Solution { items: chosen, weight: total_weight(weights, chosen), first_weights, second_weights }
+  Outcome { items: chosen, first_weights, second_weights }
 }
 
 // The terms below are for claims, and are never compiled.
@@ -213,6 +240,23 @@ pub spec fn is_tidy(weights: [Int], solution: Solution) -> Bool {
     and is_ascending(solution.items)
     and (every item in solution.items { weights[item] > 0 })
     and adds_up(weights, solution)
+}
+
+// The same of an outcome.
+pub spec fn Outcome.is_tidy(self, weights: [Int]) -> Bool {
+  is_set(@items, weights.size)
+    and is_ascending(@items)
+    and (every item in @items { weights[item] > 0 })
+    and is_split(weights, @first_weights, @second_weights)
+    and every item, part in @first_weights { 0 <= part <= max(weights[item], 0) }
+}
+
+// The set obeys both rules, and is best under each alone by that rule's part of the weights.
+pub spec fn Outcome.is_best(self, first: Rule, second: Rule) -> Bool {
+  first.permits(@items, @first_weights.size)
+    and second.permits(@items, @second_weights.size)
+    and is_best_under(first, @first_weights, @items)
+    and is_best_under(second, @second_weights, @items)
 }
 
 // Every set that obeys both rules with fewer items is lighter than these.

@@ -76,13 +76,13 @@ proof fn graph_is_true(
 // No toll is too large for the empty set.
 proof fn starts_on_course(weights: [Int], first: Rule, second: Rule, parts: [Int]) {
   require are_matroids(weights, first, second), weights.size <= Size.max_items()
-  require every weight in weights { weight <= Int.max_value() }
+  require every weight in weights { weight <= i128.max_value() }
   require parts.size == weights.size, every part in parts { part == 0 }
-  claim is_on_course(weights, first, second, [], parts, Int.max_value())
+  claim is_on_course(weights, first, second, [], parts, i128.max_value())
 
   n = weights.size
   fits = range_list(0, n).map(_ => Fit.free)
-  locally_optimal_is_optimal(second, n, rests(weights, parts, Int.max_value()), [], fits)
+  locally_optimal_is_optimal(second, n, rests(weights, parts, i128.max_value()), [], fits)
 }
 
 // The graph shows no way to improve on the set, by these parts and this toll.
@@ -307,17 +307,16 @@ proof fn path_stays_on_course(
 }
 
 // Once no path gains, the costs themselves are balanced with no toll.
-proof fn no_gain_is_certified(paths: Paths, first: Rule, second: Rule, solution: Solution) {
-  require is_true_graph(paths.graph, first, second, solution.items)
+proof fn no_gain_is_certified(paths: Paths, first: Rule, second: Rule, outcome: Outcome) {
+  require is_true_graph(paths.graph, first, second, outcome.items)
   require paths.is_settled(), paths.gains_at_most(0)
-  require is_split(paths.graph.weights, solution.first_weights, solution.second_weights)
-  require every item, part in solution.first_weights { part == paths.cost(item) }
-  claim is_best_under(first, solution.first_weights, solution.items)
-  claim is_best_under(second, solution.second_weights, solution.items)
+  require is_split(paths.graph.weights, outcome.first_weights, outcome.second_weights)
+  require every item, part in outcome.first_weights { part == paths.cost(item) }
+  claim outcome.is_best(first, second)
 
   graph = paths.graph
-  balanced_is_on_course(graph, first, second, solution.items, solution.first_weights, 0)
-  prove rests(graph.weights, solution.first_weights, 0) == solution.second_weights
+  balanced_is_on_course(graph, first, second, outcome.items, outcome.first_weights, 0)
+  prove rests(graph.weights, outcome.first_weights, 0) == outcome.second_weights
 }
 
 proof fn rests_add_up(weights: [Int], parts: [Int], toll: Int, items: [Int]) {

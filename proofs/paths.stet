@@ -39,7 +39,7 @@ spec fn is_edge_of(edge: Edge, from: Int, graph: Graph) -> Bool {
   0 <= edge.to < graph.size()
     and graph.leads(from, edge.to)
     and edge.length == graph.length(from, edge.to)
-    and graph.weight(edge.to) <= Int.max_value()
+    and graph.weight(edge.to) <= i128.max_value()
 }
 
 spec fn are_edges_of(edges: [List<Edge>], graph: Graph) -> Bool {
