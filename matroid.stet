@@ -6,6 +6,7 @@ pub module
 import ./checker { are_matroids, is_certified, is_unbeaten, is_well_formed }
 import ./paths
 import ./quotas
+import ./requirements
 import ./rule
 import ./search { is_ascending, outweighs_smaller_sets }
 import ./sets { is_set }
@@ -16,6 +17,7 @@ pub type Side = rule.Side
 pub type Solution = checker.Solution
 pub type Flaw = checker.Flaw
 pub type WrongItemCount = rule.WrongItemCount
+pub type BadRequirement = requirements.BadRequirement
 pub type NotAMatroid = paths.NotAMatroid
 
 // Returns the heaviest set that obeys both rules, with its items in ascending order. Of the sets
