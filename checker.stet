@@ -18,7 +18,7 @@ pub data Solution {
   second_weights: List<Int>,
 }
 
-// Why the checker refused a solution.
+// Why a checker refused an answer. Only a Filling can have the last three.
 pub type Flaw =
   | unknown_item(Int)
   | repeated_item(Int)
@@ -27,6 +27,9 @@ pub type Flaw =
   | wrong_split(Int)
   | not_allowed(Side)
   | not_best(Side)
+  | missing_required(Int)
+  | wrong_bottleneck_item(Int)
+  | wrong_bottleneck
 
 Flaw is Shown {
   fn text(self) -> Text {
@@ -39,6 +42,10 @@ Flaw is Shown {
       :not_allowed(side) => "the {side.name} rule doesn't allow the chosen set"
       :not_best(side) =>
         "the {side.name} rule allows a set that's heavier by its part of the weights"
+      :missing_required(item) => "item {item} is required, but isn't chosen"
+      :wrong_bottleneck_item(item) =>
+        "item {item} of the bottleneck is unknown, repeated or required"
+      :wrong_bottleneck => "the bottleneck doesn't add up to the number of chosen items"
     }
   }
 }
@@ -71,7 +78,7 @@ pub fn check(weights: [Int], first: Rule, second: Rule, solution: Solution)
   check_is_best(second, :second, solution.second_weights, solution.items)
 }
 
-fn check_is_set(items: [Int], item_count: Size) fails Flaw {
+pub fn check_is_set(items: [Int], item_count: Size) fails Flaw {
   claim succeeds == is_set(items, item_count)
 
   var is_seen = List.filled(item_count, false)

@@ -4,6 +4,7 @@
 pub module
 
 import ./checker { are_matroids, is_certified, is_unbeaten, is_well_formed }
+import ./filling
 import ./paths
 import ./quotas
 import ./requirements
@@ -15,6 +16,7 @@ pub type Rule = rule.Rule
 pub type Quota = quotas.Quota
 pub type Side = rule.Side
 pub type Solution = checker.Solution
+pub type Filling = filling.Filling
 pub type Flaw = checker.Flaw
 pub type WrongItemCount = rule.WrongItemCount
 pub type BadRequirement = requirements.BadRequirement
@@ -80,4 +82,13 @@ pub fn check(weights: [Int], first: Rule, second: Rule, solution: Solution)
   claim Rule.ask.calls.size <= 2 * weights.size + 2
 
   checker.check(weights, first, second, solution)
+}
+
+// Confirms a filling, whoever made it, or fails with its first flaw. If both rules are matroids, no
+// set that has the required items and obeys them is larger than one that's confirmed, and none as
+// large is heavier. For n items, it makes at most 3n + 4 rule tests.
+pub fn check_fullest(weights: [Int], first: Rule, second: Rule, required: [Int], answer: Filling)
+    fails Flaw | WrongItemCount | BadRequirement {
+  requirements.check(weights.size, first, second, required)
+  filling.check(weights, first, second, required, answer)
 }

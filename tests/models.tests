@@ -41,6 +41,30 @@ pub fn best_weight(weights: [Int], allows: fn([Int]) -> Bool) -> i128 {
   best
 }
 
+// Every allowed set that has the required items.
+pub fn sets_around(item_count: Int, required: [Int], allows: fn([Int]) -> Bool) -> List<List<Int>> {
+  subsets(item_count).filter(set => required.all(item => set.has(item)) and allows(set))
+}
+
+// A bottleneck's three numbers, added up. Each rule is given as its `sets_around`.
+pub fn bottleneck_sum(
+  first_sets: [List<Int>],
+  second_sets: [List<Int>],
+  required: [Int],
+  bottleneck: [Int],
+) -> Int {
+  var inside = 0, outside = 0
+  for set in first_sets {
+    inside = max(inside, set.count(item => bottleneck.has(item)))
+  }
+
+  for set in second_sets {
+    outside = max(outside, set.count(item => not bottleneck.has(item) and not required.has(item)))
+  }
+
+  required.size + inside + outside
+}
+
 // Treats each number as a vector of bits. They're independent if no two subsets have the same xor.
 pub fn is_linearly_independent(set: [Int], vectors: [Int]) -> Bool {
   var sums: List<Int> = [0]
