@@ -208,7 +208,7 @@ fn apply(
   candidates.retain(each => not is_chosen[each.item])
 }
 
-fn items_where(item_count: Size, matches: fn(Int) -> Bool) -> List<Int> {
+pub fn items_where(item_count: Size, matches: fn(Int) -> Bool) -> List<Int> {
   claim is_set(result, item_count) and is_ascending(result)
   claim every item in 0..item_count { result.has(item) == matches(item) }
   claim result == range_list(0, item_count).filter(matches)
