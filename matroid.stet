@@ -3,6 +3,7 @@
 
 pub module
 
+import ./bonus
 import ./checker { are_matroids, is_certified, is_unbeaten, is_well_formed }
 import ./filling
 import ./paths
@@ -82,6 +83,24 @@ pub fn check(weights: [Int], first: Rule, second: Rule, solution: Solution)
   claim Rule.ask.calls.size <= 2 * weights.size + 2
 
   checker.check(weights, first, second, solution)
+}
+
+// Of the sets that have every required item and obey both rules, returns one with the most items,
+// and of those the heaviest. So give costs as negative weights. Its items are in ascending order,
+// and so is its bottleneck, which is the smallest there is.
+//
+// If a custom rule isn't a matroid, the call either fails with NotAMatroid, or returns a set that
+// has the required items and obeys both rules, but may not be the largest or the heaviest.
+pub fn fullest(weights: [Int], first: Rule, second: Rule, required: [Int]) -> Filling
+    fails WrongItemCount | BadRequirement | NotAMatroid {
+  requirements.check(weights.size, first, second, required)
+  answer = bonus.propose(weights, first, second, required)
+  filling.check(weights, first, second, required, answer) catch flaw {
+    if first.is_custom() or second.is_custom() { fail NotAMatroid {} }
+    panic("the search's own filling was refused: {flaw}")
+  }
+
+  answer
 }
 
 // Confirms a filling, whoever made it, or fails with its first flaw. If both rules are matroids, no

@@ -18,8 +18,14 @@ import ./sets { is_set }
 
 part proofs/course, proofs/rounds
 
-// Where the search ended. The parts are as a Solution's are.
-pub data Outcome { items: List<Int>, first_weights: List<i128>, second_weights: List<i128> }
+// Where the search ended. The parts are as a Solution's are, and the candidates' fits are up to
+// date.
+pub data Outcome {
+  items: List<Int>,
+  first_weights: List<i128>,
+  second_weights: List<i128>,
+  candidates: List<Candidate>,
+}
 
 // The caller has to check the result, since it means nothing unless both rules are matroids.
 pub fn propose(weights: [Int], first: Rule, second: Rule) -> Solution fails NotAMatroid {
@@ -91,7 +97,7 @@ pub fn run(weights: [i128], first: Rule, second: Rule) -> Outcome fails NotAMatr
 
     paths = Paths.search(weights, candidates, floor, proof_only(graph))
     path = paths.best(weights, candidates) else {
-      best = outcome_of(weights, chosen, paths)
+      best = outcome_of(weights, chosen, candidates, paths)
       proof if is_promised {
         no_gain_is_certified(paths, first, second, best)
         on_course_is_smallest(weights, first, second, chosen, floor, toll)
@@ -216,16 +222,21 @@ pub fn items_where(item_count: Size, matches: fn(Int) -> Bool) -> List<Int> {
   List.filled_by(item_count, item => item).filter(matches)
 }
 
-fn outcome_of(weights: [i128], chosen: [Int], paths: Paths) -> Outcome {
+fn outcome_of(
+  weights: [i128],
+  chosen: [Int],
+  take candidates: List<Candidate>,
+  paths: Paths,
+) -> Outcome {
   proved require paths.graph.weights == weights and is_set(chosen, weights.size)
   claim never panics
-  claim result.items == chosen
+  claim result.items == chosen and result.candidates == candidates
   claim is_split(weights, result.first_weights, result.second_weights)
   claim every item, part in result.first_weights { part == paths.cost(item) }
 
   first_weights = paths.first_weights()
   second_weights = List.filled_by(weights.size, item => weights[item] - first_weights[item])
-  Outcome { items: chosen, first_weights, second_weights }
+  Outcome { items: chosen, first_weights, second_weights, candidates }
 }
 
 // The terms below are for claims, and are never compiled.

@@ -1,0 +1,92 @@
+import matroid { BadRequirement, NotAMatroid, Rule, WrongItemCount }
+
+fn one_each(groups: [Text]) -> Rule { Rule.quotas(groups, _ => 1) }
+
+// The items, their total and the bottleneck, once the checker has confirmed them.
+fn fill(
+  weights: [Int],
+  first: Rule,
+  second: Rule,
+  required: [Int] = [],
+) -> (List<Int>, i128, List<Int>) {
+  answer = matroid.fullest(weights, first, second, required)
+  matroid.check_fullest(weights, first, second, required, answer)
+  (answer.items, answer.weight, answer.bottleneck)
+}
+
+test "two light shifts beat a heavy one, unless it's required" {
+  staff = one_each(["Ann", "Ann", "Bo"])
+  shifts = one_each(["early", "late", "early"])
+  expect fill([10, 1, 2], staff, shifts) == ([1, 2], 3, [])
+  expect fill([10, 1, 2], staff, shifts, required: [0]) == ([0], 10, [1])
+
+  heaviest = matroid.heaviest([10, 1, 2], staff, shifts)
+  expect heaviest.items == [0] and heaviest.weight == 10
+}
+
+fn connect(zenith_stock: Size, required: [Int] = []) -> (List<Int>, i128, List<Int>) {
+  suppliers = ["Acme", "Acme", "Zenith", "Zenith", "Zenith"]
+  in_stock = Rule.quotas(suppliers, name => if name == "Acme" { 1 } else { zenith_stock })
+  no_loops = Rule.acyclic([("A", "B"), ("B", "C"), ("A", "B"), ("A", "C"), ("C", "D")])
+  fill([-1, -2, -4, -9, -3], in_stock, no_loops, required)
+}
+
+test "every site is connected at the least cost, around the cables that are laid" {
+  expect connect(zenith_stock: 3) == ([1, 2, 4], -9, [])
+  expect connect(zenith_stock: 3, required: [4, 3]) == ([0, 3, 4], -13, [])
+}
+
+test "the bottleneck has the cables that are short of stock" {
+  expect connect(zenith_stock: 1) == ([0, 4], -4, [0, 1, 2, 3, 4])
+  expect connect(zenith_stock: 1, required: [3]) == ([0, 3], -10, [4])
+}
+
+test "the bottleneck is what the first rule holds back" {
+  staff = one_each(["Ann", "Ann", "Bo", "Cy", "Di"])
+  days = one_each(["Monday", "Tuesday", "Wednesday", "Wednesday", "Thursday"])
+  expect fill([3, 5, 2, 4, 0], staff, days) == ([1, 3, 4], 9, [0, 1])
+  expect fill([3, 5, 2, 4, 0], days, staff) == ([1, 3, 4], 9, [2, 3])
+}
+
+test "required items that can't be had are refused" {
+  expect connect(3, required: [0, 1]) fails BadRequirement.not_allowed(:first)
+  expect connect(3, required: [0, 2]) fails BadRequirement.not_allowed(:second)
+  expect connect(3, required: [0, 1, 2]) fails BadRequirement.not_allowed(:first)
+  expect connect(3, required: [0, 1, 5]) fails BadRequirement.unknown_item(5)
+  expect connect(3, required: [4, 4, -1]) fails BadRequirement.repeated_item(4)
+}
+
+test "a rule for another number of items is refused first" {
+  expect matroid.fullest([1], one_each(["a"]), one_each([]), [7]) fails WrongItemCount {
+    side: :second,
+    item_count: 0,
+    weight_count: 1,
+  }
+}
+
+test "three of the smallest weights beat two of the largest" {
+  (least, most) = (Int.min_value(), Int.max_value())
+  first = one_each(["a", "a", "b", "b", "c"])
+  second = one_each(["x", "y", "y", "z", "z"])
+  expect fill([least, most, least, most, least], first, second)
+    == ([0, 2, 4], -27_670_116_110_564_327_424, [])
+}
+
+test "the set is empty if there are no items, or none is allowed" {
+  expect fill([], one_each([]), one_each([])) == ([], 0, [])
+  expect fill([7], Rule.quotas(["a"], _ => 0), one_each(["a"])) == ([], 0, [0])
+}
+
+test "a required item is kept, though it's the lightest and keeps out two of the heaviest" {
+  weights = [Int.min_value(), Int.max_value(), Int.max_value()]
+  expect fill(weights, one_each(["a", "a", "b"]), one_each(["x", "y", "x"]), required: [0])
+    == ([0], Int.min_value(), [1])
+}
+
+fn is_never_allowed(_set: [Int]) -> Bool { false }
+
+test "a rule that refuses the empty set is to blame when nothing is required" {
+  nothing = Rule.custom(is_never_allowed)
+  expect fill([1], one_each(["a"]), nothing) fails NotAMatroid {}
+  expect fill([1], one_each(["a"]), nothing, [0]) fails BadRequirement.not_allowed(:second)
+}
