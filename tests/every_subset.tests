@@ -1,10 +1,10 @@
 // Compares the package with trying every subset.
 
-import matroid { NotAMatroid, Rule, Solution }
+import matroid { BadRequirement, NotAMatroid, Rule, Solution }
 import random
 import ./models {
-  best_weight, is_acyclic, is_linearly_independent, is_within_quotas, meets_deadlines, subsets,
-  weight_of,
+  best_weight, bottleneck_sum, is_acyclic, is_linearly_independent, is_within_quotas,
+  meets_deadlines, sets_around, subsets, weight_of,
 }
 
 // A matroid, described so that both the package and the model can be asked about it.
@@ -173,4 +173,121 @@ test "a problem of 60 items gets a confirmed set, with its rules in either order
 
   swapped = matroid.heaviest(weights, second.rule(), first.rule())
   expect swapped.weight == solution.weight and swapped.items.size == solution.items.size
+}
+
+// Up to this many items that both rules allow together, in any order.
+fn random_required(
+  edit rng: random.Rng,
+  item_count: Size,
+  most: Size,
+  first: Shape,
+  second: Shape,
+) -> List<Int> {
+  var items = List.filled_by(item_count, item => item), required = List<Int>()
+  rng.shuffle(edit items)
+  for item in items.first_items(rng.below(most + 1)) {
+    if first.allows(required + [item]) and second.allows(required + [item]) { required.push(item) }
+  }
+
+  required
+}
+
+fn expect_fullest(weights: [Int], edit rng: random.Rng) {
+  n = weights.size
+  first = random_shape(edit rng, n)
+  second = random_shape(edit rng, n)
+  required = random_required(edit rng, n, 2, first, second)
+  answer = matroid.fullest(weights, first.rule(), second.rule(), required)
+  expect answer == matroid.fullest(weights, first.rule(), second.rule(), required.reversed())
+
+  first_sets = sets_around(n, required, set => first.allows(set))
+  second_sets = sets_around(n, required, set => second.allows(set))
+  expect first_sets.has(answer.items) and second_sets.has(answer.items)
+  expect answer.weight == weight_of(weights, answer.items)
+  for set in first_sets.filter(set => second.allows(set)) {
+    expect (set.size, weight_of(weights, set)) <= (answer.items.size, answer.weight)
+  }
+
+  for item, weight in weights {
+    expect answer.first_weights[item] + answer.second_weights[item] == weight
+  }
+
+  for (sets, parts) in [(first_sets, answer.first_weights), (second_sets, answer.second_weights)] {
+    best = answer.items.sum(item => parts[item])
+    expect sets.all(set => set.size != answer.items.size or set.sum(item => parts[item]) <= best)
+  }
+
+  bottlenecks = subsets(n).filter(set => {
+    not set.any(item => required.has(item))
+      and bottleneck_sum(first_sets, second_sets, required, set) == answer.items.size
+  })
+
+  expect bottlenecks.min_by(set => set.size) == answer.bottleneck
+}
+
+test "any weights get the fullest set, a true split and the smallest bottleneck" (
+  drawn: List<Int>,
+  seed: u32,
+) {
+  set_time_limit(120s)
+  var rng = random.new(seed)
+  expect_fullest(drawn.first_items(7), edit rng)
+}
+
+test "so do weights that tie, and weights that are as far apart as can be" {
+  set_time_limit(120s)
+  var rng = random.new(3)
+  choices = each([0, 0, 0], [-1, 0, 1], [-9, -8, -2], [Int.min_value(), 0, Int.max_value()])
+  for _ in 0..200 {
+    weights = numbers(edit rng, 7, 3).map(at => choices[at])
+    expect_fullest(weights, edit rng)
+  }
+}
+
+test "rules that aren't matroids are obeyed with the required items, or reported" {
+  var rng = random.new(4), reported = 0, returned = 0
+  for _ in 0..5000 {
+    weights = numbers(edit rng, 6, 9).map(weight => weight - 4)
+    required = List.filled_by(6, item => item).filter(_ => rng.below(5) == 0)
+    other = if rng.below(2) == 0 {
+      random_shape(edit rng, 6).rule()
+    } else {
+      Rule.custom(is_listed(_, random_answers(edit rng)))
+    }
+
+    var rules = [Rule.custom(is_listed(_, random_answers(edit rng))), other]
+    rng.shuffle(edit rules)
+    answer = matroid.fullest(weights, rules[0], rules[1], required) catch failure {
+      if required.is_empty() or rules.all(rule => rule.allows(required)) {
+        expect failure is NotAMatroid(_)
+        reported += 1
+      } else {
+        expect failure is BadRequirement(:not_allowed(_))
+      }
+
+      continue
+    }
+
+    expect sets_around(6, required, set => rules.all(rule => rule.allows(set))).has(answer.items)
+    expect answer.weight == weight_of(weights, answer.items)
+    returned += 1
+  }
+
+  expect reported > 0 and returned > 0
+}
+
+// The bonus is how planners used to fill the most places.
+test "a problem of 60 items gets as full and heavy a set as a bonus gives" (seed: u32) {
+  set_time_limit(120s)
+  var rng = random.new(seed)
+  weights = numbers(edit rng, 60, 20).map(weight => weight - 15)
+  first = random_sparse_shape(edit rng, weights.size)
+  second = random_sparse_shape(edit rng, weights.size)
+  required = random_required(edit rng, weights.size, 8, first, second)
+
+  var lifted = weights.map(weight => weight + 1000)
+  for item in required { lifted[item] += 1_000_000 }
+  expected = matroid.heaviest(lifted, first.rule(), second.rule()).items
+  answer = matroid.fullest(weights, first.rule(), second.rule(), required)
+  expect answer.items.size == expected.size and answer.weight == weight_of(weights, expected)
 }
