@@ -1,5 +1,5 @@
 // Solves problems of the size that the package is meant for, and prints how long each one took.
-// `heaviest` checks each certificate. A custom rule also has to agree with its ready-made twin.
+// Each search checks its certificate. A custom rule also has to agree with its ready-made twin.
 //
 // An argument sets the number of items.
 
@@ -68,6 +68,22 @@ fn timed_weight(label: Str, weights: [Int], first: Rule, second: Rule) -> i128 {
   solution.weight
 }
 
+// Treats the weights as costs in the same order, and requires two items.
+fn timed_filling(label: Str, weights: [Int], first: Rule, second: Rule) -> (Int, i128, List<Int>) {
+  costs = weights.map(weight => weight - 3_000_000)
+  var required = List<Int>()
+  for item in 0..weights.size {
+    more = required + [item]
+    if more.size <= 2 and first.allows(more) and second.allows(more) { required = more }
+  }
+
+  start = Clock.monotonic()
+  answer = matroid.fullest(costs, first, second, required)
+  took = Clock.monotonic() - start
+  Console.print("{label}: filled {answer.items.size} of {weights.size} in {took.ms()} ms")
+  (answer.items.size, answer.weight, answer.bottleneck)
+}
+
 fn main() {
   var item_count: Size = 500
   if Env.args() is [arg] {
@@ -80,5 +96,9 @@ fn main() {
     second_custom = Rule.custom(obeys(_, second))
     custom = timed_weight("{name}, as custom rules", weights, first_custom, second_custom)
     if custom != ready_made { panic("{name}: the weights differ") }
+
+    filled = timed_filling(name, weights, first, second)
+    custom_filled = timed_filling("{name}, as custom rules", weights, first_custom, second_custom)
+    if custom_filled != filled { panic("{name}: the fillings differ") }
   }
 }
