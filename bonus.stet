@@ -4,12 +4,15 @@
 import ./bottleneck
 import ./filling { Filling }
 import ./paths { NotAMatroid }
+import ./requirements { can_be_met }
 import ./rule { Rule }
 import ./search
 
 // The caller has to check the result, since it means nothing unless both rules are matroids.
 pub fn propose(weights: [Int], first: Rule, second: Rule, required: [Int]) -> Filling
     fails NotAMatroid {
+  proved require can_be_met(weights.size, first, second, required)
+
   var is_required = List.filled(weights.size, false)
   for item in required { is_required[item] = true }
 

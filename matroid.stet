@@ -8,7 +8,7 @@ import ./checker { are_matroids, is_certified, is_unbeaten, is_well_formed }
 import ./filling
 import ./paths
 import ./quotas
-import ./requirements
+import ./requirements { can_be_met }
 import ./rule
 import ./search { is_ascending, outweighs_smaller_sets }
 import ./sets { is_set }
@@ -108,6 +108,23 @@ pub fn fullest(weights: [Int], first: Rule, second: Rule, required: [Int]) -> Fi
 // large is heavier. For n items, it makes at most 3n + 4 rule tests.
 pub fn check_fullest(weights: [Int], first: Rule, second: Rule, required: [Int], answer: Filling)
     fails Flaw | WrongItemCount | BadRequirement {
+  claim if succeeds { answer.is_well_formed(weights, first, second, required) }
+  claim if are_matroids(weights, first, second)
+      and can_be_met(weights.size, first, second, required) {
+    succeeds == answer.is_certified(weights, first, second, required)
+  }
+
+  claim if succeeds and are_matroids(weights, first, second) {
+    answer.is_unbeaten(weights, first, second, required)
+  }
+
+  claim (fails WrongItemCount) == not (first.is_for(weights.size) and second.is_for(weights.size))
+  claim (fails WrongItemCount | BadRequirement)
+    == not can_be_met(weights.size, first, second, required)
+
+  claim before Rule.ask(_, items, _) { is_set(items, weights.size) }
+  claim Rule.ask.calls.size <= 3 * weights.size + 4
+
   requirements.check(weights.size, first, second, required)
   filling.check(weights, first, second, required, answer)
 }

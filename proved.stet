@@ -2,7 +2,7 @@
 
 import ./checker { weight_of }
 import ./cycles { has_cycle }
-import ./matroid { Quota, Rule, Solution }
+import ./matroid { Filling, Quota, Rule, Solution }
 import ./quotas { is_within }
 import ./sets { is_set }
 
@@ -26,6 +26,19 @@ pub fn check_always_ends(weights: [Int], first: Rule, second: Rule, solution: So
   claim terminates
 
   matroid.check(weights, first, second, solution)
+}
+
+pub fn check_fullest_always_ends(
+  weights: [Int],
+  first: Rule,
+  second: Rule,
+  required: [Int],
+  answer: Filling,
+) {
+  claim never panics
+  claim terminates
+
+  matroid.check_fullest(weights, first, second, required, answer)
 }
 
 // The rest put the calls together as a user would, and speak only of the user's own data.

@@ -44,8 +44,8 @@ pub fn propose(weights: [Int], first: Rule, second: Rule) -> Solution fails NotA
   outcome = run(wide_weights, first, second)
 
   // Each part is between 0 and its item's weight, so it fits an Int.
-  first_weights = outcome.first_weights.map(part => Int(part))
-  second_weights = outcome.second_weights.map(part => Int(part))
+  first_weights = List.filled_by(weights.size, item => Int(outcome.first_weights[item]))
+  second_weights = List.filled_by(weights.size, item => Int(outcome.second_weights[item]))
   prove first_weights == outcome.first_weights and second_weights == outcome.second_weights
   weight = total_weight(weights, outcome.items)
   Solution { items: outcome.items, weight, first_weights, second_weights }

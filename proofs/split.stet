@@ -22,7 +22,7 @@ proof fn certified_is_unbeaten(weights: [Int], first: Rule, second: Rule, soluti
   }
 }
 
-proof fn parts_add_up(weights: [Int], first: [Int], second: [Int], items: [Int]) {
+pub proof fn parts_add_up(weights: [Int], first: [Int], second: [Int], items: [Int]) {
   require is_split(weights, first, second)
   claim weight_of(weights, items) == weight_of(first, items) + weight_of(second, items)
 }

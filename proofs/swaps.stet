@@ -3,7 +3,7 @@
 import ../checker { is_best_under, weight_of }
 import ../fit { Fit }
 import ../rule { Rule }
-import ../sets { is_subset }
+import ../sets { is_set, is_subset }
 import ./circuits { room_for }
 
 pub spec fn part_of(parts: [Int], item: Int) -> Int { parts.get(item) else 0 }
@@ -99,13 +99,19 @@ pub spec fn is_locally_optimal(
 
 // In any allowed set, one of an item's blockers can take its place. `grown` starts as the blockers,
 // and takes items from that set until it's as large.
-spec fn stand_in(rule: Rule, n: Size, blockers: [Int], other: [Int], at: Int, grown: [Int]) -> Int {
+pub spec fn stand_in(
+  rule: Rule,
+  n: Size,
+  blockers: [Int],
+  other: [Int],
+  at: Int,
+  grown: [Int],
+) -> Int {
   opaque
 
   require rule.is_matroid(n), rule.permits(other, n), 0 <= at < other.size
-  require rule.is_circuit(blockers, other[at], n),
-    rule.permits(grown, n),
-    is_subset(blockers, grown)
+  require is_set(blockers + [other[at]], n), not rule.permits(blockers + [other[at]], n)
+  require rule.permits(grown, n), is_subset(blockers, grown)
   require every item in grown { blockers.has(item) or other.has(item) }
   decreases max(other.size - grown.size, 0)
   claim blockers.has(result) and rule.permits(other.without(at) + [result], n)
