@@ -54,10 +54,14 @@ pub fn propose(weights: [Int], first: Rule, second: Rule) -> Solution fails NotA
 // The search itself. Its weights are wide enough for a caller to add a bonus to any Int.
 pub fn run(weights: [i128], first: Rule, second: Rule) -> Outcome fails NotAMatroid {
   proved require first.is_for(weights.size) and second.is_for(weights.size)
-  claim if succeeds { result.is_tidy(weights) }
+  claim if succeeds {
+    result.is_tidy(weights) and result.has_every_candidate(weights)
+  }
+
   claim if are_matroids(weights, first, second) {
     succeeds
       and result.is_best(first, second)
+      and result.has_true_fits(first, second)
       and outweighs_smaller_sets(weights, first, second, result.items)
   }
 
@@ -260,6 +264,24 @@ pub spec fn Outcome.is_tidy(self, weights: [Int]) -> Bool {
     and (every item in @items { weights[item] > 0 })
     and is_split(weights, @first_weights, @second_weights)
     and every item, part in @first_weights { 0 <= part <= max(weights[item], 0) }
+}
+
+// Each item of positive weight is either chosen or a candidate, which only chosen items block.
+pub spec fn Outcome.has_every_candidate(self, weights: [Int]) -> Bool {
+  opaque
+
+  @candidates.all_distinct(each => each.item)
+    and (every each in @candidates {
+      0 <= each.item < weights.size and not @items.has(each.item) and is_fresh(each, @items)
+    })
+    and every item, weight in weights {
+      weight <= 0 or @items.has(item) or is_listed(@candidates, item)
+    }
+}
+
+pub spec fn Outcome.has_true_fits(self, first: Rule, second: Rule) -> Bool {
+  opaque
+  every each in @candidates { is_true(each, first, second, @items, @first_weights.size) }
 }
 
 // The set obeys both rules, and is best under each alone by that rule's part of the weights.

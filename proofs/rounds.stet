@@ -2,7 +2,7 @@
 
 part of search
 
-spec fn lists(chosen: [Int], is_chosen: [Bool]) -> Bool {
+pub spec fn lists(chosen: [Int], is_chosen: [Bool]) -> Bool {
   is_set(chosen, is_chosen.size) and every item, is_in in is_chosen { is_in == chosen.has(item) }
 }
 
@@ -21,7 +21,13 @@ spec fn has_true_blockers(candidate: Candidate, first: Rule, second: Rule, n: In
       or second.is_circuit(candidate.second.blockers(), candidate.item, n))
 }
 
-spec fn is_true(candidate: Candidate, first: Rule, second: Rule, chosen: [Int], n: Int) -> Bool {
+pub spec fn is_true(
+  candidate: Candidate,
+  first: Rule,
+  second: Rule,
+  chosen: [Int],
+  n: Int,
+) -> Bool {
   candidate.first.is_true(first, chosen, candidate.item, n)
     and candidate.second.is_true(second, chosen, candidate.item, n)
 }
@@ -33,7 +39,7 @@ spec fn is_sound(candidate: Candidate, is_chosen: [Bool]) -> Bool {
     and every blocker in candidate.second.blockers() { 0 <= blocker < is_chosen.size }
 }
 
-spec fn is_fresh(candidate: Candidate, chosen: [Int]) -> Bool {
+pub spec fn is_fresh(candidate: Candidate, chosen: [Int]) -> Bool {
   candidate.first.is_among(chosen) and candidate.second.is_among(chosen)
 }
 
