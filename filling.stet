@@ -304,3 +304,18 @@ pub spec fn Filling.is_unbeaten(
     }
   }
 }
+
+// Every bottleneck that adds up has all of this one's items.
+pub spec fn Filling.has_least_bottleneck(
+  self,
+  weights: [Int],
+  first: Rule,
+  second: Rule,
+  required: [Int],
+) -> Bool {
+  every other: List<Int> {
+    if is_bottleneck(weights.size, first, second, required, other, @items.size) {
+      is_subset(@bottleneck, other)
+    }
+  }
+}

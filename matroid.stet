@@ -93,7 +93,29 @@ pub fn check(weights: [Int], first: Rule, second: Rule, solution: Solution)
 // has the required items and obeys both rules, but may not be the largest or the heaviest.
 pub fn fullest(weights: [Int], first: Rule, second: Rule, required: [Int]) -> Filling
     fails WrongItemCount | BadRequirement | NotAMatroid {
+  claim if succeeds { result.is_well_formed(weights, first, second, required) }
+  claim if are_matroids(weights, first, second)
+      and can_be_met(weights.size, first, second, required) {
+    succeeds
+      and result.is_certified(weights, first, second, required)
+      and result.is_unbeaten(weights, first, second, required)
+      and result.has_least_bottleneck(weights, first, second, required)
+  }
+
+  claim (fails WrongItemCount) == not (first.is_for(weights.size) and second.is_for(weights.size))
+  claim (fails WrongItemCount | BadRequirement)
+    == not can_be_met(weights.size, first, second, required)
+
+  claim if succeeds {
+    is_ascending(result.items) and is_ascending(result.bottleneck)
+  }
+
+  claim before Rule.ask(_, items, _) { is_set(items, weights.size) }
+  claim Rule.ask.calls.size <= (weights.size + 1).power(3) + 3 * weights.size + 4
+
   requirements.check(weights.size, first, second, required)
+  proof first.ready_made_is_matroid(weights.size)
+  proof second.ready_made_is_matroid(weights.size)
   answer = bonus.propose(weights, first, second, required)
   filling.check(weights, first, second, required, answer) catch flaw {
     if first.is_custom() or second.is_custom() { fail NotAMatroid {} }

@@ -28,6 +28,13 @@ pub fn check_always_ends(weights: [Int], first: Rule, second: Rule, solution: So
   matroid.check(weights, first, second, solution)
 }
 
+pub fn fullest_always_ends(weights: [Int], first: Rule, second: Rule, required: [Int]) -> Filling {
+  claim never panics
+  claim terminates
+
+  matroid.fullest(weights, first, second, required)
+}
+
 pub fn check_fullest_always_ends(
   weights: [Int],
   first: Rule,

@@ -42,7 +42,7 @@ proof fn full_is_most(rule: Rule, n: Size, required: [Int], pool: [Int], items: 
   }
 }
 
-proof fn full_sets_add_up(
+pub proof fn full_sets_add_up(
   n: Size,
   first: Rule,
   second: Rule,
@@ -99,7 +99,7 @@ proof fn sides_are_counted(items: [Int], required: [Int], bottleneck: [Int]) {
   }
 }
 
-proof fn sides_add_up(
+pub proof fn sides_add_up(
   n: Size,
   first: Rule,
   second: Rule,
@@ -127,7 +127,7 @@ proof fn sides_add_up(
 }
 
 // The first rule limits one side of any set, and the second limits the other.
-proof fn bottleneck_is_a_limit(
+pub proof fn bottleneck_is_a_limit(
   n: Size,
   first: Rule,
   second: Rule,
