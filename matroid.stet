@@ -1,5 +1,5 @@
-// Picks the heaviest set of items that obeys two rules at once, by weighted matroid intersection.
-// Items are numbered from 0, by their position in the list of weights.
+// Picks the heaviest or the fullest set of items that obeys two rules at once, by weighted matroid
+// intersection. Items are numbered from 0, by their position in the list of weights.
 
 pub module
 

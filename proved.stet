@@ -4,7 +4,7 @@ import ./checker { weight_of }
 import ./cycles { has_cycle }
 import ./matroid { Filling, Quota, Rule, Solution }
 import ./quotas { is_within }
-import ./sets { is_set }
+import ./sets { is_set, is_subset }
 
 // A proof about a custom rule only covers the functions that the package stores. This one stands
 // for all of them, since any rule is a list of the sets that it allows.
@@ -92,6 +92,36 @@ pub fn choose_cables(
 
   in_stock = Rule.quotas(suppliers, supplier => stock.get(supplier) else 0)
   matroid.heaviest(values, Rule.acyclic(links), in_stock)
+}
+
+// If the cables that are laid are a plan, a planner always gets one that keeps them. Any other plan
+// that keeps them has fewer cables, or as many and is worth no more.
+pub fn connect_sites(
+  values: [Int],
+  links: [(Text, Text)],
+  suppliers: [Text],
+  stock: Map<Text, Quota>,
+  laid: [Int],
+) -> Filling {
+  proved require links.size == values.size and suppliers.size == values.size
+  claim succeeds == is_plan(links, suppliers, stock, laid)
+  claim if succeeds {
+    is_plan(links, suppliers, stock, result.items)
+      and is_subset(laid, result.items)
+      and result.weight == weight_of(values, result.items)
+  }
+
+  claim if succeeds {
+    every other: List<Int> {
+      if is_plan(links, suppliers, stock, other) and is_subset(laid, other) {
+        other.size < result.items.size
+          or (other.size == result.items.size and weight_of(values, other) <= result.weight)
+      }
+    }
+  }
+
+  in_stock = Rule.quotas(suppliers, supplier => stock.get(supplier) else 0)
+  matroid.fullest(values, in_stock, Rule.acyclic(links), laid)
 }
 
 spec fn is_plan(
