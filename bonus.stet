@@ -44,7 +44,6 @@ pub fn propose(weights: [Int], first: Rule, second: Rule, required: [Int]) -> Fi
   held = bottleneck.find(outcome.candidates, is_required)
   (first_weights, second_weights) = split(weights, is_required, outcome.first_weights)
   proof if are_matroids(weights, first, second) {
-    lift_is_level(weights, required, is_required, largest, lifted)
     required_are_chosen(lifted, first, second, required, largest, outcome)
     split_stays_best(
       weights, is_required, largest, lifted, first, second, required, outcome, first_weights,

@@ -19,6 +19,7 @@ pub fn find(candidates: [Candidate], is_required: [Bool]) -> List<Int> {
 
   var is_held = List.filled(is_required.size, false)
   loop {
+    // Nothing is held that a bottleneck could do without.
     invariant is_under_way(candidates, is_required, is_held)
     decreases is_held.count(each => not each)
 
@@ -44,9 +45,7 @@ fn sweep(candidates: [Candidate], is_required: [Bool], edit is_held: List<Bool>)
 
   var has_grown = false
   for at, candidate in candidates {
-    invariant is_under_way(candidates, is_required, is_held)
     invariant is_held.count(each => not each) + Int(has_grown) <= left
-    invariant has_grown or have_no_room(candidates[..at], is_held)
 
     if is_held[candidate.item] or not has_room(candidate.second, is_held) { continue }
     spec was_held = is_held
@@ -67,10 +66,7 @@ fn hold(candidate: Candidate, is_required: [Bool], edit is_held: List<Bool>) {
 
   is_held[candidate.item] = true
   :blocked_by(blockers) = candidate.first else return
-  for at, blocker in blockers {
-    invariant is_held_with(old is_held, candidate.item, blockers[..at], is_required, is_held)
-    invariant is_held.count(each => not each) < (old is_held).count(each => not each)
-
+  for blocker in blockers {
     if not is_required[blocker] { is_held[blocker] = true }
   }
 }

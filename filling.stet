@@ -80,7 +80,6 @@ fn check_is_bottleneck_list(n: Size, required: [Int], bottleneck: [Int]) fails F
 
   var is_seen = marks(n, required)
   for at, item in bottleneck {
-    invariant is_set(required + bottleneck[..at], n)
     invariant every other, is_in in is_seen { is_in == (required + bottleneck[..at]).has(other) }
 
     if not 0 <= item < n or is_seen[item] { fail :wrong_bottleneck_item(item) }

@@ -66,17 +66,10 @@ proof fn picks_are_ahead(
   n = parts.size
   item = order[at]
   ahead = ahead_of(parts, required, items, item)
-  prove every each in items { picks.has(each) == ahead.has(each) } by {
-    if order.find(each) is some(turn) {
-      prove (turn < at) == (part_of(parts, each) >= part_of(parts, item))
-      prove (turn < at) == order[..at].has(each)
-    }
-  }
 
   prove is_subset(picks, ahead) and is_subset(ahead, picks)
   pigeonhole(picks, each => each, items)
   if is_subset(items, ahead) { pigeonhole(items, each => each, picks) }
-  prove is_subset(items, ahead) == (picks.size >= items.size)
   if rule.permits(ahead + [item], n) { rule.shrink(n, picks + [item], ahead + [item]) }
   if rule.permits(picks + [item], n) { rule.shrink(n, ahead + [item], picks + [item]) }
 }

@@ -26,18 +26,6 @@ spec fn is_level(lifted: [Int], required: [Int], largest: Int) -> Bool {
   }
 }
 
-proof fn lift_is_level(
-  weights: [Int],
-  required: [Int],
-  is_required: [Bool],
-  largest: Int,
-  lifted: [Int],
-) {
-  require is_lift(weights, is_required, largest, lifted), lists(required, is_required)
-  require largest >= 0, every weight in weights { -largest <= weight <= largest }
-  claim is_level(lifted, required, largest) and every each in lifted { each > 0 }
-}
-
 // All that the search promises for two matroids, when every weight is positive.
 spec fn is_solved(lifted: [Int], first: Rule, second: Rule, outcome: Outcome) -> Bool {
   lifted.size <= Size.max_items()
@@ -96,12 +84,9 @@ proof fn required_is_chosen(
   n = lifted.size
   if not outcome.items.has(item) {
     fewer = with_room(first, lifted, required, largest, outcome.items, item)
-    second.shrink(n, fewer, outcome.items)
     better = with_room(second, lifted, required, largest, fewer, item) + [item]
     first.shrink(n, better, fewer + [item])
-    prove weight_of(lifted, better) > weight_of(lifted, outcome.items)
     parts_add_up(lifted, outcome.first_weights, outcome.second_weights, better)
-    parts_add_up(lifted, outcome.first_weights, outcome.second_weights, outcome.items)
   }
 }
 
@@ -140,7 +125,6 @@ proof fn lowering_is_even(parts: [Int], is_required: [Bool], lowered: [Int], a: 
   claim weight_of(parts, a) - weight_of(lowered, a) == weight_of(parts, b) - weight_of(lowered, b)
 
   if a.find_where(item => is_required[item]) is some(i) {
-    prove b.has(a[i])
     if b.find(a[i]) is some(j) {
       lowering_is_even(parts, is_required, lowered, a.without(i), b.without(j))
     }

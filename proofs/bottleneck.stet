@@ -80,7 +80,6 @@ proof fn nothing_fits_is_full(rule: Rule, n: Size, required: [Int], pool: [Int],
   claim is_full(rule, n, required, pool, items)
 
   prove every item in pool { not rule.permits(items + [item], n) } by {
-    prove (items + [item])[items.size] == item
     prove 0 <= item < n or not is_set(items + [item], n)
   }
 }
@@ -114,15 +113,12 @@ proof fn closed_is_bottleneck(
       closed_side_is_full(lifted, first, second, required, is_required, outcome, held, at)
     } else {
       prove lifted[item] > 0 and outcome.items.has(item)
-      prove if held.has(item) { inside.has(item) } else { outside.has(item) }
     }
   }
 
   others = rest_of(n, required + held)
-  prove every item in held { 0 <= item < n }
   prove every item in others { not held.has(item) }
   nothing_fits_is_full(first, n, required, held, inside)
-  nothing_fits_is_full(second, n, required, others, outside)
   full_sets_add_up(n, first, second, required, held, inside, outside, outcome.items.size)
 }
 
@@ -218,7 +214,6 @@ proof fn candidate_gains_nothing(
   claim gains_nothing(outcome.second_weights, each.second, each.item)
 
   n = lifted.size
-  prove is_true(each, first, second, outcome.items, n) and is_fresh(each, outcome.items)
   optimal_gains_nothing(first, n, outcome.first_weights, outcome.items, each.first, each.item)
   optimal_gains_nothing(second, n, outcome.second_weights, outcome.items, each.second, each.item)
 }
@@ -257,12 +252,6 @@ proof fn below_gap_is_closed(
     prove 0 <= each.item < lifted.size
       and is_fresh(each, outcome.items)
       and not required.has(each.item)
-    prove low.has(each.item) == (outcome.second_weights[each.item] <= level)
-    prove every blocker in each.first.blockers() {
-      required.has(blocker)
-        or part_of(outcome.second_weights, blocker)
-          <= outcome.second_weights[each.item] + 2 * largest
-    }
   }
 }
 
@@ -283,12 +272,10 @@ proof fn least_closed_is_bottleneck(
 
   n = lifted.size
   level = gap_from(outcome.second_weights, 0, 2 * largest, n)
+
+  // This is why the bonus has to be as large as it is.
   prove level < bonus_for(n, largest) - largest
   below_gap_is_closed(lifted, first, second, required, is_required, largest, outcome, level)
-  prove is_subset(held, below(outcome.second_weights, required, level))
-  prove every item in held {
-    outcome.second_weights[item] <= level and not required.has(item)
-  }
 
   // An item that's free under the first rule has all of its weight in its second part.
   prove every at, each in outcome.candidates {

@@ -26,8 +26,6 @@ proof fn taking_stays_full(
   prove every item in pool[..at] { not rule.permits(next + [item], n) } by {
     if rule.permits(next + [item], n) { rule.shrink(n, picks + [item], next + [item]) }
   }
-
-  prove not is_set(next + [pool[at]], n)
 }
 
 // A full set could take an item from any larger one.
@@ -64,15 +62,6 @@ pub proof fn full_sets_add_up(
   pigeonhole(required, item => item, inside)
   full_is_most(first, n, required, bottleneck, inside, inside.size - required.size)
   full_is_most(second, n, required, others, outside, size - inside.size)
-  prove every count: Int {
-    if is_most_addable(first, n, required, bottleneck, count)
-        and is_most_addable(second, n, required, others, size - required.size - count) {
-      inside.size + outside.size - required.size == size
-    }
-  } by {
-    full_is_most(first, n, required, bottleneck, inside, count)
-    full_is_most(second, n, required, others, outside, size - required.size - count)
-  }
 }
 
 // A bottleneck cuts a set in two. Both sides have the required items.

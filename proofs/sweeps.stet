@@ -66,11 +66,4 @@ proof fn holding_stays_under_way(
     is_held,
   )
   claim is_under_way(candidates, is_required, is_held)
-
-  prove every other: List<Int> {
-    if is_closed(candidates, is_required, other) { has_marked(other, is_held) }
-  } by {
-    prove has_marked(other, was_held) and is_closed_at(candidates[at], is_required, other)
-    prove other.has(candidates[at].item)
-  }
 }
