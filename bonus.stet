@@ -40,7 +40,7 @@ pub fn propose(weights: [Int], first: Rule, second: Rule, required: [Int]) -> Fi
 
   largest = largest_magnitude(weights)
   lifted = lift(weights, is_required, largest)
-  outcome = search.run(lifted, first, second)
+  outcome = search.run(lifted, i128.max_value(), first, second)
   held = bottleneck.find(outcome.candidates, is_required)
   (first_weights, second_weights) = split(weights, is_required, outcome.first_weights)
   proof if are_matroids(weights, first, second) {

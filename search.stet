@@ -41,7 +41,7 @@ pub fn propose(weights: [Int], first: Rule, second: Rule) -> Solution fails NotA
 
   wide_weights = weights.map(weight => i128(weight))
   prove wide_weights == weights
-  outcome = run(wide_weights, first, second)
+  outcome = run(wide_weights, Int.max_value(), first, second)
 
   // Each part is between 0 and its item's weight, so it fits an Int.
   first_weights = List.filled_by(weights.size, item => Int(outcome.first_weights[item]))
@@ -51,8 +51,10 @@ pub fn propose(weights: [Int], first: Rule, second: Rule) -> Solution fails NotA
   Solution { items: outcome.items, weight, first_weights, second_weights }
 }
 
-// The search itself. Its weights are wide enough for a caller to add a bonus to any Int.
-pub fn run(weights: [i128], first: Rule, second: Rule) -> Outcome fails NotAMatroid {
+// The search itself. Its weights are wide enough for a caller to add a bonus to any Int. None is
+// above `limit`, which only affects how ties are broken.
+pub fn run(weights: [i128], limit: i128, first: Rule, second: Rule) -> Outcome fails NotAMatroid {
+  proved require limit > 0 and every weight in weights { weight <= limit }
   proved require first.is_for(weights.size) and second.is_for(weights.size)
   claim if succeeds {
     result.is_tidy(weights) and result.has_every_candidate(weights)
@@ -73,10 +75,10 @@ pub fn run(weights: [i128], first: Rule, second: Rule) -> Outcome fails NotAMatr
   var candidates = items_where(weights.size, item => weights[item] > 0).map(Candidate.new)
 
   // proofs/course.stet explains the floor and the toll.
-  var floor = List.filled(weights.size, i128(0)), toll = i128.max_value()
+  var floor = List.filled(weights.size, i128(0)), toll = limit
   spec is_promised = are_matroids(weights, first, second)
   spec var rounds = 0
-  proof if is_promised { starts_on_course(weights, first, second, floor) }
+  proof if is_promised { starts_on_course(weights, first, second, floor, toll) }
   loop {
     // This holds whatever the rules say, and the rest of the proof builds on it.
     invariant are_candidates(weights, is_chosen, candidates)

@@ -74,15 +74,15 @@ proof fn graph_is_true(
 }
 
 // No toll is too large for the empty set.
-proof fn starts_on_course(weights: [Int], first: Rule, second: Rule, parts: [Int]) {
+proof fn starts_on_course(weights: [Int], first: Rule, second: Rule, parts: [Int], toll: Int) {
   require are_matroids(weights, first, second), weights.size <= Size.max_items()
-  require every weight in weights { weight <= i128.max_value() }
+  require every weight in weights { weight <= toll }
   require parts.size == weights.size, every part in parts { part == 0 }
-  claim is_on_course(weights, first, second, [], parts, i128.max_value())
+  claim is_on_course(weights, first, second, [], parts, toll)
 
   n = weights.size
   fits = range_list(0, n).map(_ => Fit.free)
-  locally_optimal_is_optimal(second, n, rests(weights, parts, i128.max_value()), [], fits)
+  locally_optimal_is_optimal(second, n, rests(weights, parts, toll), [], fits)
 }
 
 // The graph shows no way to improve on the set, by these parts and this toll.

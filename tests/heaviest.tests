@@ -77,3 +77,11 @@ test "of two paths that gain the same, the shorter is taken" {
   second = Rule.acyclic([(0, 1), (1, 2), (1, 0), (1, 0), (3, 0), (1, 2)])
   expect matroid.heaviest([2, 2, 2, 2, 2, 2], first, second).weight == 6
 }
+
+// Items 5 and 6 tie. Which is chosen depends on the search's first toll.
+test "a tie among the largest weights goes the way that it always has" {
+  weights = [0, 1, 1, 5, 0, 9, 9].map(less => Int.max_value() - less) + [1]
+  links = Rule.acyclic([(4, 4), (3, 2), (5, 2), (1, 1), (5, 3), (4, 5), (4, 1), (3, 0)])
+  quotas = Rule.quotas([4, 1, 2, 3, 0, 0, 0, 0], group => 1 + group % 2)
+  expect matroid.heaviest(weights, links, quotas).items == [1, 2, 5]
+}
