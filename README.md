@@ -1,5 +1,5 @@
 # matroid
-Picks the heaviest set of items that obeys two rules at once, such as cables that form no loop and stay within each supplier's quota. It also returns a certificate that no better set exists, and includes a checker for that. The method is weighted matroid intersection.
+Picks the heaviest set of items that obeys two rules at once, such as cables that form no loop and stay within each supplier's quota. It also returns a certificate that no better set exists, and includes a checker for that. It can also fill the most places, around items that you require. The method is weighted matroid intersection.
 
 Add the package to your project with `stet add DIR my/matroid`, where DIR is this folder.
 
@@ -30,10 +30,58 @@ Items are numbered from 0, by their position in `weights`. demo/main.stet is a l
 | `rule.allows(items)` | Tests one set, so that a custom rule can build on a ready-made one. |
 | `heaviest(weights, first, second)` | Returns a `Solution`, with its `items` in ascending order, their `weight`, and the certificate. It fails with `NotAMatroid` if it catches a custom rule out. |
 | `check(weights, first, second, solution)` | Confirms a solution, whoever made it, or fails with a `Flaw` that says what's wrong. |
+| `fullest(weights, first, second, required)` | Returns a `Filling`: the heaviest of the largest sets that have every required item. See below. |
+| `check_fullest(weights, first, second, required, answer)` | Confirms a filling, whoever made it, or fails with a `Flaw`. |
 
-Groups and nodes can be texts, numbers or anything else that can be a Map's key. `heaviest` and `check` fail with `WrongItemCount` if a ready-made rule was made for more or fewer items than there are weights.
+Groups and nodes can be texts, numbers or anything else that can be a Map's key. The searches and checkers fail with `WrongItemCount` if a ready-made rule was made for more or fewer items than there are weights.
 
-A weight can be any Int, and the total is an i128. Of the sets that tie, you get one with the fewest items, so an item that weighs 0 or less is never chosen. The heaviest set isn't always the largest. To fill as many shifts or connect as many sites as possible, add the same bonus to every weight, and make it larger than the sum of the weights' absolute values. To find the cheapest such set, use the bonus less each item's cost.
+A weight can be any Int, and the total is an i128. Of the sets that tie, `heaviest` gives you one with the fewest items, so an item that weighs 0 or less is never chosen. The heaviest set isn't always the largest.
+
+## Filling the most places
+To fill as many shifts or connect as many sites as possible, use `fullest`. Of the sets that have your required items and obey both rules, it returns one with the most items, and of those the heaviest. So it may choose items that weigh 0 or less, and you give costs as negative weights.
+
+```stet
+import my/matroid { Rule }
+
+fn main() {
+  weights = [-5, -3, -4, -2, -6]
+  one_day_each = Rule.quotas(["Ann", "Ann", "Bo", "Cy", "Di"], _ => 1)
+  one_person_each = Rule.quotas(["Mon", "Tue", "Wed", "Wed", "Thu"], _ => 1)
+  agreed = [2]  // Bo has been promised Wednesday, though Cy costs less.
+
+  rota = matroid.fullest(weights, one_day_each, one_person_each, agreed)
+  Console.print("{rota.items} cost {-rota.weight}")  // [1, 2, 4] cost 13
+  Console.print("held back: {rota.bottleneck}")  // held back: [0, 1]
+
+  matroid.check_fullest(weights, one_day_each, one_person_each, agreed, rota)
+}
+```
+
+The `items` are in ascending order, and include the required ones. Pass `[]` to require nothing. Both calls fail with a `BadRequirement` that names the first required entry that's unknown or repeated, or else the first rule that the required items break.
+
+### Reading a bottleneck
+That rota fills three days of four, and its `bottleneck` says why. It lists the items that the **first** rule is holding back. Here they're Monday and Tuesday, which only Ann can do, and she can only work one day. These three numbers add up to the set's size:
+
+| | Here |
+|-|-|
+| The required items | 1: Bo on Wednesday |
+| The most bottleneck items that the first rule alone lets you add to them | 1: one of Ann's two days |
+| The most other items that the second rule alone lets you add to them | 1: Di on Thursday |
+
+No set can beat any of the three, so none is larger. To fill more by easing the first rule, it has to allow more of the bottleneck's items: a second day for Ann would help, and one for Di wouldn't. A bottleneck can have both chosen and unchosen items, but never a required one.
+
+You get the smallest list that adds up, in ascending order. For matroids there's just one, whatever the weights. It's empty if dropping the first rule would allow no larger set. To see what the other rule holds back, swap the two.
+
+### Checking a filling
+`first_weights` and `second_weights` show why no set as large is heavier. They add up to your weights. By each rule's part, no set of the same size that has the required items and obeys that rule alone is heavier than the chosen one. Only the differences between a rule's parts matter, so don't read one as a price. They're i128s, since they can be far larger than any weight.
+
+`check_fullest` is greedy, and shares no code with the search. It accepts lists in any order, any tied set, and any bottleneck that adds up. Besides the flaws that `check` finds in a set or its total, it tells these apart:
+
+| What's wrong | `Flaw` |
+|-|-|
+| A required item is missing | `missing_required(item)` |
+| The bottleneck | `wrong_bottleneck` if it doesn't add up, or `wrong_bottleneck_item(item)` for one that's unknown, repeated or required |
+| The split | `wrong_split(item)` or `wrong_certificate_size` if it doesn't add up, or `not_best(side)` if a rule allows a heavier set by its part |
 
 ## Your own rule
 Write a named function that takes the numbers of some items, in any order and with none repeated. Pass it any other data by leaving a `_` for the items.
@@ -58,21 +106,23 @@ The third is the one to think about. It says that an early choice can't leave yo
 | Jobs that take a day each can all meet their deadlines | Pairs that conflict. If B conflicts with A and C, then {A, C} is allowed, and {B} can't take either. |
 | Vectors that are linearly independent | "At least k items", or "A only with B", which break the first two conditions. |
 
-If your rule isn't a matroid, `heaviest` either fails with `NotAMatroid`, or returns a set that obeys both rules but **may not be the heaviest, even though `check` confirms it**.
+If your rule isn't a matroid, `heaviest` either fails with `NotAMatroid`, or returns a set that obeys both rules but **may not be the heaviest, even though `check` confirms it**. So does `fullest`, whose set always has your required items, but may not be the largest either.
 
 ## The certificate
-Each item's weight is split in two: `weights[i] == first_weights[i] + second_weights[i]`. By `first_weights`, no set that the first rule allows is heavier than the chosen one, and likewise for the second. A set that obeys both rules can't win on either part, so it can't win on their sum.
+In a `Solution`, each item's weight is split in two: `weights[i] == first_weights[i] + second_weights[i]`. By `first_weights`, no set that the first rule allows is heavier than the chosen one, and likewise for the second. A set that obeys both rules can't win on either part, so it can't win on their sum.
 
 Under a single matroid, the best set is easy to find: go from the heaviest item to the lightest, and take each one that adds weight and is still allowed. `check` does that once for each rule, and doesn't use the search's code.
 
 ## Speed
-For n items, the search makes at most (n + 1)³ rule tests whatever the weights, and usually far fewer. The checker makes at most 2n + 2. These times are from test/large.stet:
+For n items, either search makes at most (n + 1)³ rule tests whatever the weights, and usually far fewer. `check` makes at most 2n + 2, and `check_fullest` 3n + 4. These times for `heaviest` are from test/large.stet:
 
 | Problem | 500 items | 900 items |
 |-|-:|-:|
 | Ready-made rules | 0.02 to 0.2 s | 0.1 to 1 s |
 | The same as custom rules, apart from the next row | 0.02 to 1 s | 0.1 to 7 s |
 | Custom rules with full groups of hundreds of items, built to force many swaps | 12 s | 120 s |
+
+`fullest` takes about as long, unless its larger set needs many more swaps. In the last row it does, and 500 items take about twice the time.
 
 Use a ready-made rule where one fits. A custom rule is slowest when an item could replace any of hundreds of chosen ones, since only tests can find those. Ordinary problems can be like that: with two rules of deadlines like the demo's, 900 random jobs take 4 to 20 s.
 
@@ -85,12 +135,15 @@ The ready-made rules:
 If both rules are matroids, and fit the number of weights:
 - `heaviest` always returns a set, with a true certificate. No set that obeys both rules is heavier, and none that's as heavy has fewer items.
 - `check` confirms a solution exactly when the set obeys both rules, the total and the parts add up, and the set is best under each rule alone. No set that obeys both is heavier than one that it confirms.
+- If both rules allow your required items, `fullest` always returns a set, with a true bottleneck and split. No set that has those items and obeys both rules is larger, and none as large is heavier. Any other bottleneck that adds up has all of this one's items.
+- For such required items, `check_fullest` confirms an answer exactly when the set has them and obeys both rules, the total, the parts and the bottleneck add up, and the set is the best of its size under each rule alone. One that it confirms can't be beaten, on size or then on weight.
 
 Whatever the rules answer:
 - A set that `check` confirms obeys both rules, has no repeated or unknown item, and has the right total and parts that add up. So does one that `heaviest` returns, whose items are also in ascending order and have positive weights. For a rule that isn't a matroid, that the set obeys it is checked on every call, and the call fails with `NotAMatroid` if it doesn't.
-- `heaviest` fails with `WrongItemCount` exactly when a ready-made rule is for another number of items.
-- `heaviest` and `check` always end, and never panic or overflow, for any weights and any solution.
-- The search makes at most (n + 1)³ rule tests, and the checker at most 2n + 2. `heaviest` runs both.
+- A set that `check_fullest` confirms has every required item, obeys both rules, has no repeated or unknown item, and has the right total and parts that add up. So does one that `fullest` returns, whose items and bottleneck are also in ascending order. For a rule that isn't a matroid, that the set obeys it and has the required items is likewise checked on every call.
+- `heaviest`, `fullest` and `check_fullest` fail with `WrongItemCount` exactly when a ready-made rule is for another number of items. Otherwise the last two fail with `BadRequirement` exactly when you require items that are unknown, repeated or against a rule.
+- Both searches and both checkers always end, and never panic or overflow, for any weights, required items and answer.
+- A search makes at most (n + 1)³ rule tests, and then runs its checker. `check` makes at most 2n + 2, and `check_fullest` at most 3n + 4.
 - Your function is only asked about items that have a weight, with none repeated.
 - Each round of the search, which adds one item, tries each possible swap at most once.
 
@@ -102,10 +155,11 @@ Where the proofs stop:
 - They take Stet's libraries as given, such as its Map, Heap, sort and UnionFind, and don't cover running out of memory.
 - They say nothing about calling `allows` yourself with a repeated or unknown item.
 
-A program that imports the package proves some of these again for its own rules, which takes about 15 seconds the first time.
+A program that imports the package proves some of these again for its own rules, which takes 15 to 30 seconds the first time.
 
 ## What's only tested
-- Which `Flaw` a wrong solution gets, and the words of each failure.
+- Which `Flaw` a wrong answer gets, which item or rule a `BadRequirement` names, and the words of each failure.
+- That the order of the required items doesn't change the answer.
 - Which rules that aren't matroids are caught out.
 - That every rule test goes through `Rule.ask`, which is where the proofs count them and look at their items.
 - That the rule tests are usually far fewer than their limit, which is loose.
