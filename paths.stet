@@ -39,8 +39,8 @@ type Label { cost: i128, hops: Int = 0, previous: Int? = none }
 // Of two paths that cost the same, only the shorter is sure to keep both rules when it's applied.
 fn Label.is_better_than(self, other: Label) -> Bool { (@cost, @hops) < (other.cost, other.hops) }
 
-// A step to another item, and what it adds to a path's cost.
-data Edge { to: Int, length: i128 }
+// A step to another item. Its length isn't stored, since an i128 would double each round's memory.
+data Edge { to: Int, is_drop: Bool }
 
 pub type Paths { labels: List<Label>, pub readonly graph: ProofOnly<Graph> }
   claim are_labels_of(@labels, @graph)
@@ -79,17 +79,24 @@ pub fn Paths.search(
     from = queue.next()
     proof edges_left_after(edges, was_done, from)
     prove count_done(queue.is_done) == count_done(was_done) + 1
-    paths.follow(from, edges[from], floor, edit queue)
+    paths.follow(from, edges[from], weights, floor, edit queue)
   }
 
   paths
 }
 
 // Tries each edge from the item that has just left the queue.
-fn Paths.follow(edit self, from: Int, edges: [Edge], floor: [i128], edit queue: Queue)
-    fails NotAMatroid {
+fn Paths.follow(
+  edit self,
+  from: Int,
+  edges: [Edge],
+  weights: [i128],
+  floor: [i128],
+  edit queue: Queue,
+) fails NotAMatroid {
   spec is_promised =
     (old @graph).has_floor() and is_between(old queue.ranks, old queue.is_done, from)
+  proved require @graph.weights == weights
   proved require @graph.floor == floor and is_valid_floor(floor, @graph.size())
   proved require @has_ranks(queue.ranks) and 0 <= from < @graph.size() and queue.is_done[from]
   proved require @hops(from) < @graph.size()
@@ -112,7 +119,7 @@ fn Paths.follow(edit self, from: Int, edges: [Edge], floor: [i128], edit queue: 
     invariant every tried in edges[..at] { @is_relaxed(from, tried.to) }
     invariant if is_promised { is_between(queue.ranks, queue.is_done, from) }
 
-    if not @improve(from, edge) { continue }
+    if not @improve(from, edge, weights) { continue }
 
     // This edge leads downhill, so the chosen set wasn't the heaviest of its size.
     if queue.is_done[edge.to] { fail NotAMatroid {} }
@@ -137,14 +144,13 @@ fn edges_from_each_item(
     invariant are_edges_of(edges, graph) and have_edges(edges, candidates[..at])
     invariant edges.sum(each => each.size) == edge_count(candidates[..at])
 
-    prove graph.weight(item) == weights[item] and weights[item] <= i128.max_value()
     if first is :blocked_by(blockers) {
       for done, from in blockers {
         invariant are_edges_of(edges, graph) and have_edges(edges, candidates[..at])
         invariant every before in blockers[..done] { has_edge(edges, before, item) }
         invariant edges.sum(each => each.size) == edge_count(candidates[..at]) + done
 
-        edges[from].push(Edge { to: item, length: 0 })
+        edges[from].push(Edge { to: item, is_drop: false })
       }
     }
 
@@ -156,7 +162,7 @@ fn edges_from_each_item(
         invariant edges.sum(each => each.size)
           == edge_count(candidates[..at]) + first.blockers().size + done
 
-        edges[item].push(Edge { to, length: weights[to] - weights[item] })
+        edges[item].push(Edge { to, is_drop: true })
       }
     }
   }
@@ -195,7 +201,8 @@ fn Paths.rank(self, floor: [i128], item: Int) -> Rank {
 }
 
 // Extends the best path to `from` by an edge, and says whether that beats the path that was known.
-fn Paths.improve(edit self, from: Int, edge: Edge) -> Bool fails NotAMatroid {
+fn Paths.improve(edit self, from: Int, edge: Edge, weights: [i128]) -> Bool fails NotAMatroid {
+  proved require @graph.weights == weights
   proved require is_edge_of(edge, from, @graph) and @hops(from) < @graph.size()
   claim never panics
   claim identical(@graph, old @graph)
@@ -207,7 +214,8 @@ fn Paths.improve(edit self, from: Int, edge: Edge) -> Bool fails NotAMatroid {
     @labels == old @labels
   }
 
-  cost = @labels[from].cost + edge.length
+  length = if edge.is_drop { weights[edge.to] - weights[from] } else { 0 }
+  cost = @labels[from].cost + length
 
   // These swaps would gain weight without adding an item, so they'd have been made already.
   if cost < 0 { fail NotAMatroid {} }

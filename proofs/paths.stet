@@ -38,8 +38,7 @@ pub proof fn Paths.costs_are_above_floor(self) {
 spec fn is_edge_of(edge: Edge, from: Int, graph: Graph) -> Bool {
   0 <= edge.to < graph.size()
     and graph.leads(from, edge.to)
-    and edge.length == graph.length(from, edge.to)
-    and graph.weight(edge.to) <= i128.max_value()
+    and edge.is_drop == not graph.has_chosen(from)
 }
 
 spec fn are_edges_of(edges: [List<Edge>], graph: Graph) -> Bool {
