@@ -32,6 +32,7 @@ pub fn propose(weights: [Int], first: Rule, second: Rule, required: [Int]) -> Fi
       and result.has_least_bottleneck(weights, first, second, required)
   }
 
+  claim before Rule.ask(_, items, _) { is_set(items, weights.size) }
   claim Rule.ask.calls.size <= (weights.size + 1).power(3)
 
   var is_required = List.filled(weights.size, false)

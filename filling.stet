@@ -43,6 +43,7 @@ pub fn check(weights: [Int], first: Rule, second: Rule, required: [Int], filling
     filling.certified_is_unbeaten(weights, first, second, required)
   }
 
+  claim before Rule.ask(_, items, _) { is_set(items, weights.size) }
   claim Rule.ask.calls.size <= 3 * weights.size + 2
 
   n = weights.size

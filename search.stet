@@ -37,10 +37,12 @@ pub fn propose(weights: [Int], first: Rule, second: Rule) -> Solution fails NotA
       and outweighs_smaller_sets(weights, first, second, result.items)
   }
 
+  claim before Rule.ask(_, items, _) { is_set(items, weights.size) }
   claim Rule.ask.calls.size <= (weights.size + 1).power(3)
 
   wide_weights = weights.map(weight => i128(weight))
   prove wide_weights == weights
+  prove every item, weight in wide_weights { weight == weights[item] and weight <= Int.max_value() }
   outcome = run(wide_weights, Int.max_value(), first, second)
 
   // Each part is between 0 and its item's weight, so it fits an Int.
@@ -66,6 +68,8 @@ pub fn run(weights: [i128], limit: i128, first: Rule, second: Rule) -> Outcome f
       and result.has_true_fits(first, second)
       and outweighs_smaller_sets(weights, first, second, result.items)
   }
+
+  claim before Rule.ask(_, items, _) { is_set(items, weights.size) }
 
   // There are at most n + 1 rounds. In each, c candidates are tested against k chosen items under
   // two rules, which takes at most 2c(2k + 1) tests, where c + k is at most n.
