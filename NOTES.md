@@ -1,7 +1,7 @@
 # Notes
 
 ## Open questions
-None.
+- Should `Rule.nested_quotas` take groups that cross, so that they share an item and neither is inside the other? The ticket sets no limit on groups, but they nest in all of its cases, and crossing ones usually aren't a matroid. Give Ann Monday early (2), Monday late (3) and Tuesday late (2), with one shift on Monday and one late shift: `heaviest` would return 3, and `check` would confirm it, though 4 is allowed. So that a ready-made rule never does that, making one fails with `CrossingGroups`. That also refuses a few that are matroids, such as where a third quota makes one of the two needless. A custom rule can still hold any of them.
 
 ## Rules that must always hold
 1. The set that I get obeys both of my rules, and has every item that I required, even if a rule isn't a matroid.
@@ -10,7 +10,7 @@ None.
 4. The certificate's two parts add up to each item's weight, and my set is best under each rule alone for that rule's part. For `fullest`, that's among the sets of its size that have my required items.
 5. For matroids, my bottleneck adds up to my set's size, and is the smallest that does.
 6. If both rules are matroids, neither checker ever confirms a set that can be beaten, whoever wrote the certificate.
-7. A quota is never exceeded, an acyclic rule never lets a cycle through, and neither refuses anything else.
+7. A quota is never exceeded, however many an item counts against. An acyclic rule never lets a cycle through. A ready-made rule refuses no other set, and is always a matroid.
 8. Any integer weights work. Nothing overflows.
 9. My rule is tested a polynomial number of times, whatever the weights and even if it isn't a matroid, so hundreds of items are practical. It's only asked about real items, with none repeated.
 
