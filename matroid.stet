@@ -6,6 +6,7 @@ pub module
 import ./bonus
 import ./checker { are_matroids, is_certified, is_unbeaten, is_well_formed }
 import ./filling
+import ./nested
 import ./paths
 import ./quotas
 import ./requirements { can_be_met }
@@ -20,6 +21,7 @@ pub type Solution = checker.Solution
 pub type Filling = filling.Filling
 pub type Flaw = checker.Flaw
 pub type WrongItemCount = rule.WrongItemCount
+pub type CrossingGroups = nested.CrossingGroups
 pub type BadRequirement = requirements.BadRequirement
 pub type NotAMatroid = paths.NotAMatroid
 

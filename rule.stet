@@ -3,6 +3,7 @@
 
 import ./cycles { has_cycle }
 import ./forest { Forest }
+import ./nested { CrossingGroups, NestedQuotas }
 import ./quotas { Quota, Quotas, is_within }
 import ./sets { is_set, is_subset }
 
@@ -10,7 +11,7 @@ part proofs/rule
 
 pub type Rule { kind: Kind }
 
-type Kind = quotas(Quotas) | acyclic(Forest) | custom(fn([Int]) -> Bool)
+type Kind = quotas(Quotas) | nested(NestedQuotas) | acyclic(Forest) | custom(fn([Int]) -> Bool)
 
 // Names one of a problem's two rules.
 pub type Side = first | second
@@ -37,6 +38,19 @@ pub fn Rule.quotas<Group: Key + Copy>(groups: [Group], quota: fn(Group) -> Quota
   rule = Rule { kind: :quotas(Quotas.new(groups, quota)) }
   proof rule.ready_made_is_matroid(groups.size)
   rule
+}
+
+// Item i counts against each group in `groups[i]`, once however often it's listed, and a set may
+// have at most `quota(group)` items from each group. `quota` is called once for each group.
+//
+// If two groups share an item, one has to be inside the other, as a person's day is inside their
+// week. That leaves aside the items that a quota of 0 keeps out, and any group whose quota has room
+// for all the rest of its items.
+pub fn Rule.nested_quotas<Group: Key + Copy>(
+  groups: [List<Group>],
+  quota: fn(Group) -> Quota,
+) -> Rule fails CrossingGroups {
+  Rule { kind: :nested(NestedQuotas.new(groups, quota)) }
 }
 
 // Item i is a link between the two nodes of `links[i]`, and a set may not contain a cycle. Links
@@ -70,6 +84,7 @@ pub fn Rule.allows(self, items: [Int]) -> Bool {
 
   match @kind {
     :quotas(quotas) => quotas.allows(items)
+    :nested(quotas) => quotas.allows(items)
     :acyclic(forest) => forest.allows(items)
     :custom(allows) => allows(items)
   }
@@ -105,7 +120,7 @@ internal fn Rule.known_blockers(self, chosen: [Int], item: Int, n: ProofOnly<Siz
   match @kind {
     :quotas(quotas) => quotas.blockers(chosen, item)
     :acyclic(forest) => forest.blockers(chosen, item)
-    :custom(_) => none
+    :nested(_) | :custom(_) => none
   }
 }
 
@@ -115,6 +130,7 @@ internal fn Rule.is_custom(self) -> Bool { @kind is :custom(_) }
 fn Rule.item_count(self) -> Size? {
   match @kind {
     :quotas(quotas) => quotas.item_count()
+    :nested(quotas) => quotas.item_count()
     :acyclic(forest) => forest.item_count()
     :custom(_) => none
   }
@@ -138,7 +154,7 @@ pub spec fn Rule.is_obeyed_by(self, items: [Int]) -> Bool {
   match @kind {
     :quotas(quotas) => quotas.are_met_by(items)
     :acyclic(forest) => forest.is_forest(items)
-    :custom(_) => (@allows(items) returns _) and @allows(items)
+    :nested(_) | :custom(_) => (@allows(items) returns _) and @allows(items)
   }
 }
 
