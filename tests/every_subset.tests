@@ -3,13 +3,14 @@
 import matroid { BadRequirement, NotAMatroid, Rule, Solution }
 import random
 import ./models {
-  best_weight, bottleneck_sum, is_acyclic, is_linearly_independent, is_within_quotas,
-  meets_deadlines, sets_around, subsets, weight_of,
+  best_weight, bottleneck_sum, is_acyclic, is_linearly_independent, is_within_all_quotas,
+  is_within_quotas, meets_deadlines, sets_around, subsets, weight_of,
 }
 
 // A matroid, described so that both the package and the model can be asked about it.
 type Shape =
   | quotas(List<Int>, List<Int>)
+  | nested(List<List<Int>>, List<Int>)
   | acyclic(List<(Int, Int)>)
   | vectors(List<Int>)
   | deadlines(List<Int>)
@@ -17,6 +18,7 @@ type Shape =
 fn Shape.rule(self) -> Rule {
   match self {
     :quotas(groups, quotas) => Rule.quotas(groups, group => quotas[group])
+    :nested(groups, quotas) => Rule.nested_quotas(groups, group => quotas[group])
     :acyclic(links) => Rule.acyclic(links)
     :vectors(vectors) => Rule.custom(is_linearly_independent(_, vectors))
     :deadlines(deadlines) => Rule.custom(meets_deadlines(_, deadlines))
@@ -26,6 +28,7 @@ fn Shape.rule(self) -> Rule {
 fn Shape.allows(self, set: [Int]) -> Bool {
   match self {
     :quotas(groups, quotas) => is_within_quotas(groups, quotas, set)
+    :nested(groups, quotas) => is_within_all_quotas(groups, quotas, set)
     :acyclic(links) => is_acyclic(links, set)
     :vectors(vectors) => is_linearly_independent(set, vectors)
     :deadlines(deadlines) => meets_deadlines(set, deadlines)
@@ -193,9 +196,13 @@ fn random_required(
 }
 
 fn expect_fullest(weights: [Int], edit rng: random.Rng) {
+  first = random_shape(edit rng, weights.size)
+  second = random_shape(edit rng, weights.size)
+  expect_fullest_under(weights, first, second, edit rng)
+}
+
+fn expect_fullest_under(weights: [Int], first: Shape, second: Shape, edit rng: random.Rng) {
   n = weights.size
-  first = random_shape(edit rng, n)
-  second = random_shape(edit rng, n)
   required = random_required(edit rng, n, 2, first, second)
   answer = matroid.fullest(weights, first.rule(), second.rule(), required)
   expect answer == matroid.fullest(weights, first.rule(), second.rule(), required.reversed())
@@ -290,4 +297,44 @@ test "a problem of 60 items gets as full and heavy a set as a bonus gives" (seed
   expected = matroid.heaviest(lifted, first.rule(), second.rule()).items
   answer = matroid.fullest(weights, first.rule(), second.rule(), required)
   expect answer.items.size == expected.size and answer.weight == weight_of(weights, expected)
+}
+
+// Each group from 2 to 7 is inside the one with half its number. Groups 0 and 8 cut across those,
+// and allow none of their items and all of them.
+fn random_nested_shape(edit rng: random.Rng, item_count: Size) -> Shape {
+  groups = List.filled_by(item_count, _ => {
+    var listed = List<Int>(), group = rng.below(8)
+    while group > 0 {
+      listed.grow_by(1 + rng.below(2), group)
+      group /= 2
+    }
+
+    if rng.below(8) == 0 { listed.extend([0, rng.below(8)]) }
+    if rng.below(3) == 0 { listed.push(8) }
+    rng.shuffle(edit listed)
+    listed
+  })
+
+  var quotas: List<Int> = [0]
+  for most in [5, 3, 3, 2, 2, 1, 1] { quotas.push(1 + rng.below(most)) }
+  quotas.push(groups.count(listed => listed.has(8)))
+  :nested(groups, quotas)
+}
+
+test "nested quotas get the best set and the fullest, as either rule or both" {
+  set_time_limit(120s)
+  var rng = random.new(6)
+  for round in 0..600 {
+    weights = numbers(edit rng, 7, 8).map(weight => weight - 1)
+    other = if round % 2 == 0 {
+      random_shape(edit rng, 7)
+    } else {
+      random_nested_shape(edit rng, 7)
+    }
+
+    var shapes = [random_nested_shape(edit rng, 7), other]
+    rng.shuffle(edit shapes)
+    expect_best(weights, shapes[0], shapes[1])
+    expect_fullest_under(weights, shapes[0], shapes[1], edit rng)
+  }
 }

@@ -11,6 +11,29 @@ pub fn is_within_quotas(groups: [Int], quotas: [Int], set: [Int]) -> Bool {
   set.all(item => set.count(other => groups[other] == groups[item]) <= quotas[groups[item]])
 }
 
+pub fn is_within_all_quotas(groups: [List<Int>], quotas: [Int], set: [Int]) -> Bool {
+  for group, quota in quotas {
+    if set.count(item => groups[item].has(group)) > quota { return false }
+  }
+
+  true
+}
+
+// Two groups that could be exceeded share an item, and each has one that the other lacks. Only the
+// items that are allowed alone count.
+pub fn have_a_crossing(groups: [List<Int>], quotas: [Int]) -> Bool {
+  lists = groups.filter(list => list.all(group => quotas[group] > 0))
+  for a in 0..quotas.size {
+    for b in 0..quotas.size {
+      (in_a, in_b) = (lists.count(list => list.has(a)), lists.count(list => list.has(b)))
+      in_both = lists.count(list => list.has(a) and list.has(b))
+      if in_a > quotas[a] and in_b > quotas[b] and 0 < in_both < min(in_a, in_b) { return true }
+    }
+  }
+
+  false
+}
+
 // Removes links that have a loose end for as long as there are any. Only cycles survive that.
 pub fn is_acyclic(links: [(Int, Int)], set: [Int]) -> Bool {
   var left = set.map(item => links[item])

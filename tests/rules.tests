@@ -1,5 +1,6 @@
-import matroid { Rule }
-import ./models { is_acyclic, is_within_quotas, subsets }
+import matroid { CrossingGroups, Rule }
+import random
+import ./models { have_a_crossing, is_acyclic, is_within_all_quotas, is_within_quotas, subsets }
 
 // With few values to choose from, generated items often share one.
 type Few = Int where 0 <= it <= 3
@@ -20,6 +21,30 @@ test "quotas allow just the sets that are within them" (drawn: List<Few>, quotas
   for set in subsets(groups.size) {
     expect rule.allows(set) == is_within_quotas(groups, quotas, set)
   }
+}
+
+test "any lists of groups either cross, or allow just the sets that are within their quotas" {
+  var rng = random.new(5), refused = 0
+  for _ in 0..2000 {
+    groups = List.filled_by(6, _ => List.filled_by(rng.below(4), _ => rng.below(5)))
+    quotas = List.filled_by(5, _ => rng.below(4))
+    rule = Rule.nested_quotas(groups, group => quotas[group]) catch CrossingGroups(crossing) {
+      // The two that it names still cross if the others' quotas, apart from 0, are lifted.
+      named = [crossing.first, crossing.second].map(at => groups[crossing.item][at])
+      var lifted = quotas.map(quota => quota * 6)
+      for group in named { lifted[group] = quotas[group] }
+      expect have_a_crossing(groups, lifted)
+      refused += 1
+      continue
+    }
+
+    expect not have_a_crossing(groups, quotas)
+    for set in subsets(6) {
+      expect rule.allows(set) == is_within_all_quotas(groups, quotas, set)
+    }
+  }
+
+  expect 0 < refused < 2000
 }
 
 test "a triangle, a doubled link and a link to itself are cycles" {
