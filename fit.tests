@@ -23,6 +23,15 @@ test "an item's blockers under quotas" (groups: List<Name>) {
   expect_true_blockers(Rule.quotas(groups, group => group % 4), groups.size)
 }
 
+// Each team is inside a department, from 10 to 12, and all of those are inside group 14.
+test "an item's blockers under nested quotas" (teams: List<Name>) {
+  groups: List<List<Int>> = teams.map(team => [14, team, 10 + (team + 1) % 3])
+  expect_true_blockers(
+    Rule.nested_quotas(groups, group => if group < 10 { group % 4 } else { 1 + (group - 9) / 2 }),
+    teams.size,
+  )
+}
+
 test "a link's blockers under an acyclic rule" (links: List<(Name, Name)>) {
   expect_true_blockers(Rule.acyclic(links), links.size)
 }

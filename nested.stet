@@ -87,3 +87,22 @@ pub fn NestedQuotas.allows(self, items: [Int]) -> Bool {
 
   true
 }
+
+// For an item that has a full group, the chosen items that it could replace. They're those of its
+// full group with the least quota, since they're in all of its other full groups too.
+pub fn NestedQuotas.blockers(self, chosen: [Int], item: Int) -> List<Int> {
+  used = @tally(chosen)
+  full = @groups_of[item].filter(group => used[group] >= @quota_of[group])
+  tightest = full.min_by(group => @quota_of[group]) else return []
+  chosen.filter(other => @groups_of[other].has(tightest))
+}
+
+// How many of the items are in each group.
+fn NestedQuotas.tally(self, items: [Int]) -> List<Int> {
+  var used = List.filled(@quota_of.size, 0)
+  for item in items {
+    for group in @groups_of[item] { used[group] += 1 }
+  }
+
+  used
+}

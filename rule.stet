@@ -119,8 +119,9 @@ internal fn Rule.known_blockers(self, chosen: [Int], item: Int, n: ProofOnly<Siz
 
   match @kind {
     :quotas(quotas) => quotas.blockers(chosen, item)
+    :nested(quotas) => quotas.blockers(chosen, item)
     :acyclic(forest) => forest.blockers(chosen, item)
-    :nested(_) | :custom(_) => none
+    :custom(_) => none
   }
 }
 
