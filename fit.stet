@@ -19,12 +19,20 @@ pub fn Fit.is_stale(self, is_chosen: [Bool]) -> Bool {
 }
 
 // `n` is the number of items. The answer means nothing unless `chosen` is allowed.
-pub fn find(rule: Rule, chosen: [Int], item: Int, n: ProofOnly<Size>) -> Fit {
+// `known_free` is the rule's answer for the same set.
+pub fn find(
+  rule: Rule,
+  chosen: [Int],
+  known_free: List<Bool>?,
+  item: Int,
+  n: ProofOnly<Size>,
+) -> Fit {
   proved require rule.is_for(n) and is_set(chosen + [item], n)
   claim result.is_among(chosen)
   claim if rule.is_matroid(n) and rule.permits(chosen, n) { result.is_true(rule, chosen, item, n) }
   claim Rule.ask.calls.size <= 2 * chosen.size + 1
 
+  if known_free is some(is_free) and is_free[item] { return :free }
   if rule.allows_with(chosen, item, n) { return :free }
   :blocked_by(rule.known_blockers(chosen, item, n) else search_for_blockers(rule, chosen, item, n))
 }

@@ -7,6 +7,9 @@ import ./quotas { Quota }
 // Groups are numbered from 0. `groups_of` has a list for each item, and `quota_of` an entry for
 // each group.
 pub type NestedQuotas { groups_of: List<List<Size>>, quota_of: List<Quota> }
+  claim every groups in @groups_of {
+    every group in groups { group < @quota_of.size }
+  }
 
 // The caller's `groups[item][first]` and `groups[item][second]` each have an item that the other
 // lacks. Such quotas usually aren't a matroid, so a search could return a set that can be beaten,
@@ -86,6 +89,12 @@ pub fn NestedQuotas.allows(self, items: [Int]) -> Bool {
   }
 
   true
+}
+
+// Says of each item whether all of its groups have room for one more than the chosen items.
+pub fn NestedQuotas.have_room(self, chosen: [Int]) -> List<Bool> {
+  used = @tally(chosen)
+  @groups_of.map(groups => groups.all(group => used[group] < @quota_of[group]))
 }
 
 // For an item that has a full group, the chosen items that it could replace. They're those of its

@@ -106,6 +106,14 @@ internal fn Rule.allows_with(self, items: [Int], item: Int, n: ProofOnly<Size>) 
   @ask(items + [item], n)
 }
 
+// Says of each item that isn't in an allowed set whether it could be added. Only nested quotas work
+// that out for all items at once, which is what makes them faster than a custom rule.
+internal fn Rule.known_free(self, chosen: [Int], n: ProofOnly<Size>) -> List<Bool>? {
+  proved require @is_for(n) and is_set(chosen, n)
+
+  if @kind is :nested(quotas) { quotas.have_room(chosen) } else { none }
+}
+
 // For an item that can't be added to an allowed set, the items that it could replace. It's none for
 // a custom rule, which can only be tested.
 internal fn Rule.known_blockers(self, chosen: [Int], item: Int, n: ProofOnly<Size>) -> List<Int>? {
