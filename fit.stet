@@ -28,6 +28,7 @@ pub fn find(
   n: ProofOnly<Size>,
 ) -> Fit {
   proved require rule.is_for(n) and is_set(chosen + [item], n)
+  proved require if known_free is some(is_free) { rule.can_add_each(is_free, chosen, n) }
   claim result.is_among(chosen)
   claim if rule.is_matroid(n) and rule.permits(chosen, n) { result.is_true(rule, chosen, item, n) }
   claim Rule.ask.calls.size <= 2 * chosen.size + 1

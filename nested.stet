@@ -1,8 +1,11 @@
 // The rule that each item counts against the quotas of several groups, which lie inside one
 // another. It's known as a laminar matroid.
 
-import ./nesting
+import ./nesting { cross }
 import ./quotas { Quota }
+import ./sets { is_set, is_subset }
+
+part proofs/nested, proofs/numbering
 
 // Groups are numbered from 0. `groups_of` has a list for each item, and `quota_of` an entry for
 // each group.
@@ -10,6 +13,8 @@ pub type NestedQuotas { groups_of: List<List<Size>>, quota_of: List<Quota> }
   claim every groups in @groups_of {
     every group in groups { group < @quota_of.size }
   }
+  claim every groups in @groups_of { groups.all_distinct(group => group) }
+  claim are_nested(@groups_of, @quota_of)
 
 // The caller's `groups[item][first]` and `groups[item][second]` each have an item that the other
 // lacks. Such quotas usually aren't a matroid, so a search could return a set that can be beaten,
@@ -26,16 +31,49 @@ pub fn NestedQuotas.new<Group: Key + Copy>(
   groups: [List<Group>],
   quota: fn(Group) -> Quota,
 ) -> NestedQuotas fails CrossingGroups {
+  claim fails == has_crossing(groups, quota)
+  claim if succeeds { result.item_count() == groups.size }
+  claim if succeeds {
+    every items: List<Int> {
+      result.are_met_by(items) == is_within_all(groups, quota, items)
+    }
+  }
+
   (numbered, names) = number_groups(groups)
-  NestedQuotas.of_numbers(numbered, names.map(name => quota(name)))
+  quota_of = names.map(name => quota(name))
+  proof same_crossings(groups, quota, numbered, names, quota_of)
+  prove every items: List<Int> {
+    are_met(numbered, quota_of, items) == is_within_all(groups, quota, items)
+  } by {
+    same_sets_are_allowed(groups, quota, numbered, names, quota_of, items)
+  }
+
+  NestedQuotas.of_numbers(numbered, quota_of)
 }
 
 // Returns the same lists with a number in place of each group, and the group that has each number.
 fn number_groups<Group: Key + Copy>(groups: [List<Group>]) -> (List<List<Size>>, List<Group>) {
+  claim stand_for(groups, result.0, result.1)
+
   var numbers = Map<Group, Size>(), numbered = List<List<Size>>()
-  for listed in groups {
+  for item, listed in groups {
+    invariant every at, entry in numbers.entry_list() { entry.value == at }
+    invariant every before in 0..item {
+      are_numbers_of(groups[before], numbered[before], numbers.keys())
+    }
+
     var own = List<Size>()
-    for group in listed { own.push(numbers.get_or_insert(group, numbers.size)) }
+    for done, group in listed {
+      invariant every at, entry in numbers.entry_list() { entry.value == at }
+      invariant every before in 0..item {
+        are_numbers_of(groups[before], numbered[before], numbers.keys())
+      }
+
+      invariant are_numbers_of(listed[..done], own, numbers.keys())
+
+      own.push(numbers.get_or_insert(group, numbers.size))
+    }
+
     numbered.push(own)
   }
 
@@ -44,7 +82,18 @@ fn number_groups<Group: Key + Copy>(groups: [List<Group>]) -> (List<List<Size>>,
 
 fn NestedQuotas.of_numbers(numbered: [List<Size>], take quota_of: List<Quota>) -> NestedQuotas
     fails CrossingGroups {
+  proved require are_below(numbered, quota_of.size)
+  claim never panics
+  claim succeeds == are_nested(numbered, quota_of)
+  claim if succeeds { result.item_count() == numbered.size }
+  claim if succeeds {
+    every items: List<Int> {
+      result.are_met_by(items) == are_met(numbered, quota_of, items)
+    }
+  }
+
   groups_of = numbered.map(without_repeats)
+  proof repeats_change_nothing(numbered, groups_of, quota_of)
   if nesting.find_crossing(rivals(groups_of, quota_of), groups_of.size) is some(crossing) {
     listed = numbered[crossing.shared_item]
     first = listed.find(crossing.first) else panic("the shared item is in both groups")
@@ -56,6 +105,9 @@ fn NestedQuotas.of_numbers(numbered: [List<Size>], take quota_of: List<Quota>) -
 }
 
 fn without_repeats(groups: [Size]) -> List<Size> {
+  claim result.all_distinct(group => group)
+  claim is_subset(result, groups) and is_subset(groups, result)
+
   var distinct = groups.sorted()
   distinct.dedup()
   distinct
@@ -64,10 +116,32 @@ fn without_repeats(groups: [Size]) -> List<Size> {
 // For each group, the items that compete for its quota. Only these have to nest. An item that a
 // quota of 0 keeps out competes for nothing, and nor do the items of a group that has room for all.
 fn rivals(groups_of: [List<Size>], quota_of: [Quota]) -> List<List<Size>> {
+  proved require are_below(groups_of, quota_of.size)
+  proved require every groups in groups_of { groups.all_distinct(group => group) }
+  claim result.size == quota_of.size
+  claim every group, items in result { items == rivals_for(groups_of, quota_of, group) }
+
   var members = List.filled(quota_of.size, List<Size>())
   for item, groups in groups_of {
+    invariant members.size == quota_of.size
+    invariant every group, items in members {
+      items == usable_below(groups_of, quota_of, group, item)
+    }
+
     if groups.any(group => quota_of[group] == 0) { continue }
-    for group in groups { members[group].push(item) }
+    for at, group in groups {
+      invariant members.size == quota_of.size
+      invariant every each, items in members {
+        items == usable_below(
+          groups_of,
+          quota_of,
+          each,
+          if groups[..at].has(each) { item + 1 } else { item },
+        )
+      }
+
+      members[group].push(item)
+    }
   }
 
   for group, edit items in members {
@@ -80,9 +154,17 @@ fn rivals(groups_of: [List<Size>], quota_of: [Quota]) -> List<List<Size>> {
 pub fn NestedQuotas.item_count(self) -> Size { @groups_of.size }
 
 pub fn NestedQuotas.allows(self, items: [Int]) -> Bool {
+  claim result == @are_met_by(items)
+
   var room = copy @quota_of
-  for item in items {
-    for group in @groups_of[item] {
+  for at, item in items {
+    invariant every each, left in room { left == @quota_of[each] - @used(items[..at], each) }
+
+    for done, group in @groups_of[item] {
+      invariant every each, left in room {
+        left == @quota_of[each] - @used(items[..at], each) - Int(@groups_of[item][..done].has(each))
+      }
+
       if room[group] == 0 { return false }
       room[group] -= 1
     }
@@ -93,6 +175,12 @@ pub fn NestedQuotas.allows(self, items: [Int]) -> Bool {
 
 // Says of each item whether all of its groups have room for one more than the chosen items.
 pub fn NestedQuotas.have_room(self, chosen: [Int]) -> List<Bool> {
+  proved require is_set(chosen, @item_count())
+  claim result.size == @item_count()
+  claim if @are_met_by(chosen) {
+    every item, has_room in result { has_room == @are_met_by(chosen + [item]) }
+  }
+
   used = @tally(chosen)
   @groups_of.map(groups => groups.all(group => used[group] < @quota_of[group]))
 }
@@ -100,18 +188,107 @@ pub fn NestedQuotas.have_room(self, chosen: [Int]) -> List<Bool> {
 // For an item that has a full group, the chosen items that it could replace. They're those of its
 // full group with the least quota, since they're in all of its other full groups too.
 pub fn NestedQuotas.blockers(self, chosen: [Int], item: Int) -> List<Int> {
+  proved require is_set(chosen + [item], @item_count())
+  claim is_set(result, @item_count()) and is_subset(result, chosen)
+  claim if @are_met_by(chosen) and not @are_met_by(chosen + [item]) { @is_circuit(result, item) }
+
   used = @tally(chosen)
   full = @groups_of[item].filter(group => used[group] >= @quota_of[group])
   tightest = full.min_by(group => @quota_of[group]) else return []
-  chosen.filter(other => @groups_of[other].has(tightest))
+  blockers = chosen.filter(other => @groups_of[other].has(tightest))
+  prove blockers.size == @used(chosen, tightest) by {
+    count_same(
+      chosen,
+      other => @groups_of[other].has(tightest),
+      other => has_group(@groups_of, tightest, other),
+    )
+  }
+
+  proof if @are_met_by(chosen) { @tightest_is_a_circuit(chosen, item, tightest, blockers) }
+  blockers
 }
 
 // How many of the items are in each group.
 fn NestedQuotas.tally(self, items: [Int]) -> List<Int> {
+  proved require every item in items { 0 <= item < @item_count() }
+  claim never panics
+  claim result.size == @quota_of.size
+  claim every group, count in result { count == @used(items, group) }
+
   var used = List.filled(@quota_of.size, 0)
-  for item in items {
-    for group in @groups_of[item] { used[group] += 1 }
+  for at, item in items {
+    invariant every each, count in used { count == @used(items[..at], each) }
+
+    for done, group in @groups_of[item] {
+      invariant every each, count in used {
+        count == @used(items[..at], each) + Int(@groups_of[item][..done].has(each))
+      }
+
+      used[group] += 1
+    }
   }
 
   used
+}
+
+// The terms below are for claims, and are never compiled.
+
+// None of the caller's groups has more of these items than the caller's quota for it.
+pub spec fn is_within_all<Group: Key + Copy>(
+  groups: [List<Group>],
+  quota: fn(Group) -> Quota,
+  items: [Int],
+) -> Bool {
+  every listed in groups {
+    every group in listed { count_in(groups, group, items) <= quota(group) }
+  }
+}
+
+// An item is in two of the caller's groups that cross, going by the items that compete for each.
+pub spec fn has_crossing<Group: Key + Copy>(
+  groups: [List<Group>],
+  quota: fn(Group) -> Quota,
+) -> Bool {
+  any listed in groups {
+    any a in listed {
+      any b in listed {
+        cross(rivals_in(groups, quota, a), rivals_in(groups, quota, b))
+      }
+    }
+  }
+}
+
+// The group's items that no quota of 0 keeps out, if there are more of them than its quota.
+spec fn rivals_in<Group: Key + Copy>(
+  groups: [List<Group>],
+  quota: fn(Group) -> Quota,
+  group: Group,
+) -> List<Int> {
+  usable = range_list(0, groups.size).filter(item => {
+    is_in(groups, group, item) and every each in groups[item] { quota(each) > 0 }
+  })
+
+  if usable.size > quota(group) { usable } else { [] }
+}
+
+spec fn is_in<Group: Key + Copy>(groups: [List<Group>], group: Group, item: Int) -> Bool {
+  0 <= item < groups.size and groups[item].has(group)
+}
+
+spec fn count_in<Group: Key + Copy>(groups: [List<Group>], group: Group, items: [Int]) -> Int {
+  items.count(item => is_in(groups, group, item))
+}
+
+spec fn NestedQuotas.used(self, items: [Int], group: Int) -> Int {
+  count_of_group(@groups_of, group, items)
+}
+
+pub spec fn NestedQuotas.are_met_by(self, items: [Int]) -> Bool {
+  are_met(@groups_of, @quota_of, items)
+}
+
+// With the item, these are just one more than a group's quota.
+pub spec fn NestedQuotas.is_circuit(self, blockers: [Int], item: Int) -> Bool {
+  not @are_met_by(blockers + [item])
+    and every at in 0..blockers.size { @are_met_by(blockers.without(at) + [item]) }
 }

@@ -3,7 +3,7 @@
 
 import ./cycles { has_cycle }
 import ./forest { Forest }
-import ./nested { CrossingGroups, NestedQuotas }
+import ./nested { CrossingGroups, NestedQuotas, has_crossing, is_within_all }
 import ./quotas { Quota, Quotas, is_within }
 import ./sets { is_set, is_subset }
 
@@ -50,7 +50,21 @@ pub fn Rule.nested_quotas<Group: Key + Copy>(
   groups: [List<Group>],
   quota: fn(Group) -> Quota,
 ) -> Rule fails CrossingGroups {
-  Rule { kind: :nested(NestedQuotas.new(groups, quota)) }
+  claim fails == has_crossing(groups, quota)
+  claim if succeeds {
+    result.is_for(groups.size) and result.is_matroid(groups.size)
+  }
+
+  claim if succeeds {
+    every items: List<Int> {
+      result.permits(items, groups.size)
+        == (is_set(items, groups.size) and is_within_all(groups, quota, items))
+    }
+  }
+
+  rule = Rule { kind: :nested(NestedQuotas.new(groups, quota)) }
+  proof rule.ready_made_is_matroid(groups.size)
+  rule
 }
 
 // Item i is a link between the two nodes of `links[i]`, and a set may not contain a cycle. Links
@@ -80,6 +94,7 @@ pub fn Rule.custom(take allows: fn([Int]) -> Bool) -> Rule { Rule { kind: :custo
 // Says whether a set obeys the rule. Its items have to be ones that the rule was made for.
 pub fn Rule.allows(self, items: [Int]) -> Bool {
   claim if @kind is :quotas(quotas) { result == quotas.are_met_by(items) }
+  claim if @kind is :nested(quotas) { result == quotas.are_met_by(items) }
   claim if @kind is :acyclic(forest) { result == forest.is_forest(items) }
 
   match @kind {
@@ -110,6 +125,9 @@ internal fn Rule.allows_with(self, items: [Int], item: Int, n: ProofOnly<Size>) 
 // that out for all items at once, which is what makes them faster than a custom rule.
 internal fn Rule.known_free(self, chosen: [Int], n: ProofOnly<Size>) -> List<Bool>? {
   proved require @is_for(n) and is_set(chosen, n)
+  claim if result is some(is_free) { @can_add_each(is_free, chosen, n) } by {
+    pigeonhole_in_range(chosen, item => item, 0, n)
+  }
 
   if @kind is :nested(quotas) { quotas.have_room(chosen) } else { none }
 }
@@ -162,8 +180,9 @@ pub spec fn Rule.is_obeyed_by(self, items: [Int]) -> Bool {
   if items.size > Size.max_items() { return false }
   match @kind {
     :quotas(quotas) => quotas.are_met_by(items)
+    :nested(quotas) => quotas.are_met_by(items)
     :acyclic(forest) => forest.is_forest(items)
-    :nested(_) | :custom(_) => (@allows(items) returns _) and @allows(items)
+    :custom(_) => (@allows(items) returns _) and @allows(items)
   }
 }
 
@@ -193,6 +212,15 @@ pub spec fn Rule.can_grow(self, n: Int) -> Bool {
       if @permits(small, n) and @permits(large, n) and small.size < large.size {
         any item in large { @permits(small + [item], n) }
       }
+    }
+  }
+}
+
+// Any one of the marked items that isn't chosen yet could be added.
+pub spec fn Rule.can_add_each(self, is_free: [Bool], chosen: [Int], n: Int) -> Bool {
+  is_free.size == n and every item in 0..n {
+    if is_free[item] and not chosen.has(item) and @permits(chosen, n) {
+      @permits(chosen + [item], n)
     }
   }
 }

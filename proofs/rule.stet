@@ -40,6 +40,7 @@ pub proof fn Rule.ready_made_is_matroid(self, n: Size) {
       }
     } by {
       if @kind is :quotas(quotas) { quotas.can_shrink(small, large) }
+      if @kind is :nested(quotas) { quotas.can_shrink(small, large) }
       if @kind is :acyclic(forest) { forest.can_shrink(small, large) }
     }
 
@@ -51,6 +52,7 @@ pub proof fn Rule.ready_made_is_matroid(self, n: Size) {
       }
     } by {
       if @kind is :quotas(quotas) { quotas.can_grow(small, large) }
+      if @kind is :nested(quotas) { quotas.can_grow(small, large) }
       if @kind is :acyclic(forest) { forest.can_grow(small, large) }
     }
   }
@@ -60,6 +62,10 @@ proof fn Rule.circuit_carries_over(self, chosen: [Int], blockers: [Int], item: I
   require not @is_custom(), @is_for(n), @permits(chosen, n), not @permits(chosen + [item], n)
   require is_set(chosen + [item], n), is_set(blockers, n), is_subset(blockers, chosen)
   require if @kind is :quotas(quotas) and quotas.are_met_by(chosen) {
+    quotas.are_met_by(chosen + [item]) or quotas.is_circuit(blockers, item)
+  }
+
+  require if @kind is :nested(quotas) and quotas.are_met_by(chosen) {
     quotas.are_met_by(chosen + [item]) or quotas.is_circuit(blockers, item)
   }
 
