@@ -249,6 +249,8 @@ pub spec fn has_crossing<Group: Key + Copy>(
   groups: [List<Group>],
   quota: fn(Group) -> Quota,
 ) -> Bool {
+  opaque
+
   any listed in groups {
     any a in listed {
       any b in listed {

@@ -3,6 +3,7 @@
 import ./checker { weight_of }
 import ./cycles { has_cycle }
 import ./matroid { Filling, Quota, Rule, Solution }
+import ./nested { has_crossing, is_within_all }
 import ./quotas { is_within }
 import ./sets { is_set, is_subset }
 
@@ -68,6 +69,34 @@ pub fn quotas_allow(groups: [Text], quota: fn(Text) -> Quota, items: [Int]) -> B
   claim result == is_within(groups, quota, items)
 
   Rule.quotas(groups, quota).allows(items)
+}
+
+pub fn nested_quotas_allow(groups: [List<Int>], quota: fn(Int) -> Quota, items: [Int]) -> Bool {
+  proved require is_set(items, groups.size)
+  claim fails == has_crossing(groups, quota)
+  claim if succeeds { result == is_within_all(groups, quota, items) }
+
+  Rule.nested_quotas(groups, quota).allows(items)
+}
+
+// Unless their groups cross, a planner always gets a rota. Nobody works more than any of their
+// limits, and no shift is given out twice.
+pub fn staff_shifts(
+  values: [Int],
+  groups: [List<Text>],
+  limits: Map<Text, Quota>,
+  shifts: [Text],
+) -> Filling {
+  proved require groups.size == values.size and shifts.size == values.size
+  claim fails == has_crossing(groups, group => limits.get(group) else 0)
+  claim if succeeds {
+    is_set(result.items, values.size)
+      and is_within_all(groups, group => limits.get(group) else 0, result.items)
+      and is_within(shifts, _ => 1, result.items)
+  }
+
+  within_limits = Rule.nested_quotas(groups, group => limits.get(group) else 0)
+  matroid.fullest(values, within_limits, Rule.quotas(shifts, _ => 1), [])
 }
 
 // A planner always gets a plan. It has no loop and overdraws no supplier, and any other such plan

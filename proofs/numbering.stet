@@ -163,6 +163,22 @@ proof fn same_crossings<Group: Key + Copy>(
   } by {
     same_usable(groups, quota, numbered, names, quota_of, number, groups.size)
   }
+
+  // Importers prove this again for their own type of group, and these steps keep that quick.
+  prove every item, listed in groups {
+    every at, group in listed {
+      rivals_in(groups, quota, group) == rivals_for(numbered, quota_of, numbered[item][at])
+    }
+  }
+
+  // Groups that cross share an item, so both are in that item's list.
+  prove every a, first in names {
+    every b, second in names {
+      if cross(rivals_for(numbered, quota_of, a), rivals_for(numbered, quota_of, b)) {
+        any listed in groups { listed.has(first) and listed.has(second) }
+      }
+    }
+  }
 }
 
 proof fn same_usable<Group: Key + Copy>(
