@@ -25,6 +25,7 @@ Items are numbered from 0, by their position in `weights`. demo/main.stet is a l
 | Call | What it does |
 |-|-|
 | `Rule.quotas(groups, quota)` | Item i is in `groups[i]`. A set may have at most `quota(group)` items from each group. |
+| `Rule.nested_quotas(groups, quota)` | The same, but `groups[i]` is a list, and item i counts against every group in it. See below. |
 | `Rule.acyclic(links)` | Item i joins the two nodes of `links[i]`. A set may not contain a cycle. Links have no direction. |
 | `Rule.custom(allows)` | Your function says whether a set is allowed. |
 | `rule.allows(items)` | Tests one set, so that a custom rule can build on a ready-made one. |
@@ -36,6 +37,31 @@ Items are numbered from 0, by their position in `weights`. demo/main.stet is a l
 Groups and nodes can be texts, numbers or anything else that can be a Map's key. The searches and checkers fail with `WrongItemCount` if a ready-made rule was made for more or fewer items than there are weights.
 
 A weight can be any Int, and the total is an i128. Of the sets that tie, `heaviest` gives you one with the fewest items, so an item that weighs 0 or less is never chosen. The heaviest set isn't always the largest.
+
+## Several quotas for an item
+Use `Rule.nested_quotas` to limit a person twice, such as to one shift a day and two in their contract.
+
+```stet
+import my/matroid { Rule }
+
+fn main() {
+  weights = [9, 8, 7, 6, 3]
+  groups: List<List<Text>> = [
+    ["Ann", "Ann Mon"], ["Ann", "Ann Mon"], ["Ann", "Ann Tue"], ["Ann", "Ann Wed"], ["Bo", "Bo Mon"],
+  ]
+  contracts = Rule.nested_quotas(groups, group => if group is "Ann" | "Bo" { 2 } else { 1 })
+  one_person_each = Rule.quotas(["Mon early", "Mon late", "Tue", "Wed", "Mon late"], _ => 1)
+
+  rota = matroid.heaviest(weights, contracts, one_person_each)
+  Console.print("{rota.items} weigh {rota.weight}")  // [0, 2, 4] weigh 19
+}
+```
+
+An item can have any number of groups, in any order. One that's listed twice counts once, and an empty list counts against nothing. A quota of 0 keeps out all of its group's items.
+
+**The groups have to nest:** if two share an item, one has to have all of the other's items, as Ann has all of Ann's Monday. "Ann Mon" and "Ann lates" would cross, if she could work early or late on Monday, and late on Tuesday. Such quotas usually aren't a matroid, so you could get a set that isn't the best, and a checker would confirm it. Making the rule fails with `CrossingGroups` instead, and `groups[item][first]` and `groups[item][second]` are two that cross. Move one of them to your other rule if it nests there, or use a custom rule and do without the promise of the best set.
+
+Two things don't have to nest: the items that a quota of 0 keeps out, and a group whose quota has room for all the rest of its items. So you can close Wednesday for everyone with a quota of 0.
 
 ## Filling the most places
 To fill as many shifts or connect as many sites as possible, use `fullest`. Of the sets that have your required items and obey both rules, it returns one with the most items, and of those the heaviest. So it may choose items that weigh 0 or less, and you give costs as negative weights.
@@ -102,7 +128,7 @@ The third is the one to think about. It says that an early choice can't leave yo
 | These are matroids | These usually aren't |
 |-|-|
 | At most k items in all | A budget. With 10 to spend, {5, 5} is allowed, and {9} can't take either 5. |
-| Quotas inside quotas, such as for teams and their department | Quotas on groups that overlap, such as by supplier and by region. Those are two rules. |
+| Quotas inside quotas, such as for teams and their department. That's `Rule.nested_quotas`. | Quotas on groups that overlap, such as by supplier and by region. Those are two rules. |
 | Jobs that take a day each can all meet their deadlines | Pairs that conflict. If B conflicts with A and C, then {A, C} is allowed, and {B} can't take either. |
 | Vectors that are linearly independent | "At least k items", or "A only with B", which break the first two conditions. |
 
@@ -124,13 +150,16 @@ For n items, either search makes at most (n + 1)³ rule tests whatever the weigh
 
 `fullest` takes about as long, unless its larger set needs many more swaps. In the last row it does, and 500 items take about twice the time.
 
+On the rotas in test/rota.stet, the searches are at least twice as fast with `Rule.nested_quotas` as with two quota rules inside a custom one. Testing one set takes about the same time with either, for hundreds of items.
+
 Use a ready-made rule where one fits. A custom rule is slowest when an item could replace any of hundreds of chosen ones, since only tests can find those. Ordinary problems can be like that: with two rules of deadlines like the demo's, 900 random jobs take 4 to 20 s.
 
 ## What's proved
 The ready-made rules:
 - `Rule.quotas` allows a set exactly when none of your groups has more of its items than your quota for that group.
+- So does `Rule.nested_quotas`, where an item is in each group that it lists. Making it fails exactly when two groups cross, as described above.
 - `Rule.acyclic` allows a set exactly when it has no cycle, which is a round trip along your links that crosses none twice.
-- Both are matroids.
+- All three are matroids.
 
 If both rules are matroids, and fit the number of weights:
 - `heaviest` always returns a set, with a true certificate. No set that obeys both rules is heavier, and none that's as heavy has fewer items.
@@ -147,7 +176,7 @@ Whatever the rules answer:
 - Your function is only asked about items that have a weight, with none repeated.
 - Each round of the search, which adds one item, tries each possible swap at most once.
 
-proved.stet puts these together for choosing cables, in terms of just the cables and their suppliers.
+proved.stet puts these together for choosing cables, in terms of just the cables and their suppliers. It also shows that a planner whose groups nest always gets a rota, which exceeds none of their limits.
 
 Where the proofs stop:
 - They can't tell whether your own rule is a matroid, and they take it that your function returns. If it panics or never ends, so does the call. Any table of allowed sets stands in for it.
@@ -155,14 +184,14 @@ Where the proofs stop:
 - They take Stet's libraries as given, such as its Map, Heap, sort and UnionFind, and don't cover running out of memory.
 - They say nothing about calling `allows` yourself with a repeated or unknown item.
 
-A program that imports the package proves some of these again for its own rules, which takes 15 to 30 seconds the first time.
+A program that imports the package proves some of these again for its own rules, which takes 15 to 35 seconds the first time.
 
 ## What's only tested
-- Which `Flaw` a wrong answer gets, which item or rule a `BadRequirement` names, and the words of each failure.
+- Which `Flaw` a wrong answer gets, which item or rule a `BadRequirement` names, which groups a `CrossingGroups` names, and the words of each failure.
 - That the order of the required items doesn't change the answer.
 - Which rules that aren't matroids are caught out.
 - That every rule test goes through `Rule.ask`, which is where the proofs count them and look at their items.
 - That the rule tests are usually far fewer than their limit, which is loose.
-- That 500 items are solved, by test/large.stet. It prints the times above, and sets no limit on them.
+- That 500 items are solved, by test/large.stet and test/rota.stet. They print the searches' times, and set no limit on them.
 
 As a check on the claims themselves, results are also compared with trying every subset for up to 8 items.
