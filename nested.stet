@@ -123,14 +123,8 @@ fn rivals(groups_of: [List<Size>], quota_of: [Quota]) -> List<List<Size>> {
 
   var members = List.filled(quota_of.size, List<Size>())
   for item, groups in groups_of {
-    invariant members.size == quota_of.size
-    invariant every group, items in members {
-      items == usable_below(groups_of, quota_of, group, item)
-    }
-
     if groups.any(group => quota_of[group] == 0) { continue }
     for at, group in groups {
-      invariant members.size == quota_of.size
       invariant every each, items in members {
         items == usable_below(
           groups_of,
@@ -158,8 +152,6 @@ pub fn NestedQuotas.allows(self, items: [Int]) -> Bool {
 
   var room = copy @quota_of
   for at, item in items {
-    invariant every each, left in room { left == @quota_of[each] - @used(items[..at], each) }
-
     for done, group in @groups_of[item] {
       invariant every each, left in room {
         left == @quota_of[each] - @used(items[..at], each) - Int(@groups_of[item][..done].has(each))
@@ -217,8 +209,6 @@ fn NestedQuotas.tally(self, items: [Int]) -> List<Int> {
 
   var used = List.filled(@quota_of.size, 0)
   for at, item in items {
-    invariant every each, count in used { count == @used(items[..at], each) }
-
     for done, group in @groups_of[item] {
       invariant every each, count in used {
         count == @used(items[..at], each) + Int(@groups_of[item][..done].has(each))

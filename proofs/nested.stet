@@ -43,7 +43,6 @@ proof fn NestedQuotas.tightest_is_a_circuit(
 
   claim @is_circuit(blockers, item)
 
-  prove @used(blockers + [item], tightest) > @quota_of[tightest]
   prove every at in 0..blockers.size { @are_met_by(blockers.without(at) + [item]) } by {
     @can_shrink(blockers.without(at), chosen)
   }
@@ -107,10 +106,13 @@ proof fn NestedQuotas.no_more_together(self, a: [Int], b: [Int], groups: [Int]) 
 
   if groups.last() is some(last) {
     rest = groups[..groups.size - 1]
-    prove groups == rest + [last]
     if rest.any(group => @is_inside(last, group)) {
       @no_more_together(a, b, rest)
+
+      // A group that's inside another adds nothing to the first set's count.
       count_same(a, item => @competes_for_any(item, groups), item => @competes_for_any(item, rest))
+
+      // Nor does it to the second's.
       count_same(b, item => @competes_for_any(item, groups), item => @competes_for_any(item, rest))
     } else {
       apart = rest.filter(group => not @is_inside(group, last))
@@ -133,10 +135,6 @@ proof fn NestedQuotas.full_group_has_most(self, small: [Int], large: [Int], grou
   claim @rival_count(large, group) <= @rival_count(small, group)
 
   @allowed_items_are_usable(small)
-  if rivals_for(@groups_of, @quota_of, group).size > 0 {
-    prove @rival_count(large, group) <= @used(large, group)
-    count_same(small, item => @competes(item, group), item => has_group(@groups_of, group, item))
-  }
 }
 
 // A group that turns a usable item away has too little room for all of them.
@@ -145,7 +143,6 @@ proof fn NestedQuotas.turned_away_competes(self, chosen: [Int], item: Int, group
   require is_usable(@groups_of, @quota_of, item), 0 <= group < @quota_of.size
   claim @used(chosen + [item], group) <= @quota_of[group] or @competes(item, group)
 
-  @allowed_items_are_usable(chosen)
   usable = usable_below(@groups_of, @quota_of, group, @groups_of.size)
   counts_no_more(chosen + [item], usable, each => has_group(@groups_of, group, each))
 }
@@ -173,6 +170,8 @@ pub proof fn NestedQuotas.can_grow(self, small: [Int], large: [Int]) {
     prove @are_met_by(small + [item])
   } else {
     counts_no_more(large, small, each => not @competes_for_any(each, full))
+
+    // That contradicts the sizes, so there is such an item.
     prove large.size <= small.size
   }
 }

@@ -143,8 +143,6 @@ proof fn same_sets_are_allowed<Group: Key + Copy>(
 
   prove every number, name in names {
     count_of_group(numbered, number, items) == count_in(groups, name, items)
-  } by {
-    count_same(items, item => has_group(numbered, number, item), item => is_in(groups, name, item))
   }
 }
 
@@ -200,7 +198,6 @@ proof fn same_usable<Group: Key + Copy>(
   if limit > 0 {
     last = limit - 1
     same_usable(groups, quota, numbered, names, quota_of, number, last)
-    prove range_list(0, limit) == range_list(0, last) + [last]
     prove has_group(numbered, number, last) == is_in(groups, names[number], last)
     prove is_usable(numbered, quota_of, last) == every each in groups[last] { quota(each) > 0 }
   }
