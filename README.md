@@ -150,7 +150,7 @@ For n items, either search makes at most (n + 1)³ rule tests whatever the weigh
 
 `fullest` takes about as long, unless its larger set needs many more swaps. In the last row it does, and 500 items take about twice the time.
 
-On the rotas in test/rota.stet, the searches are at least twice as fast with `Rule.nested_quotas` as with two quota rules inside a custom one. Testing one set takes about the same time with either, for hundreds of items.
+On the rotas in test/rota.stet, the searches are about 2 to 5 times as fast with `Rule.nested_quotas` as with two quota rules inside a custom one. Testing one set takes about the same time with either, for hundreds of items.
 
 Use a ready-made rule where one fits. A custom rule is slowest when an item could replace any of hundreds of chosen ones, since only tests can find those. Ordinary problems can be like that: with two rules of deadlines like the demo's, 900 random jobs take 4 to 20 s.
 
