@@ -167,21 +167,24 @@ If both rules are matroids, and fit the number of weights:
 - If both rules allow your required items, `fullest` always returns a set, with a true bottleneck and split. No set that has those items and obeys both rules is larger, and none as large is heavier. Any other bottleneck that adds up has all of this one's items.
 - For such required items, `check_fullest` confirms an answer exactly when the set has them and obeys both rules, the total, the parts and the bottleneck add up, and the set is the best of its size under each rule alone. One that it confirms can't be beaten, on size or then on weight.
 
-Whatever the rules answer:
-- A set that `check` confirms obeys both rules, has no repeated or unknown item, and has the right total and parts that add up. So does one that `heaviest` returns, whose items are also in ascending order and have positive weights. For a rule that isn't a matroid, that the set obeys it is checked on every call, and the call fails with `NotAMatroid` if it doesn't.
-- A set that `check_fullest` confirms has every required item, obeys both rules, has no repeated or unknown item, and has the right total and parts that add up. So does one that `fullest` returns, whose items and bottleneck are also in ascending order. For a rule that isn't a matroid, that the set obeys it and has the required items is likewise checked on every call.
+Even if a rule isn't a matroid:
+- A set that a search returns or a checker confirms obeys both rules, and has every item that you required. For such a rule, the search checks that on every call, and fails with `NotAMatroid` if it doesn't hold.
+- That set has no repeated or unknown item, its total is right, and each item's two parts add up to its weight.
+- A search lists its items, and any bottleneck, in ascending order. `heaviest` only chooses items of positive weight.
 - `heaviest`, `fullest` and `check_fullest` fail with `WrongItemCount` exactly when a ready-made rule is for another number of items. Otherwise the last two fail with `BadRequirement` exactly when you require items that are unknown, repeated or against a rule.
 - Both searches and both checkers always end, and never panic or overflow, for any weights, required items and answer.
 - A search makes at most (n + 1)³ rule tests, and then runs its checker. `check` makes at most 2n + 2, and `check_fullest` at most 3n + 4.
-- Your function is only asked about items that have a weight, with none repeated.
-- Each round of the search, which adds one item, tries each possible swap at most once.
+- A rule test only asks your function about items that have a weight, with none repeated.
+- To add one item, a search tries no more swaps than there are possible ones.
 
-proved.stet puts these together for choosing cables, in terms of just the cables and their suppliers. It also shows that a planner whose groups nest always gets a rota, which exceeds none of their limits.
+proved.stet puts these together in a planner's own data. A plan of cables has no loop, overdraws no supplier and can't be beaten. A rota exceeds no limit, and is only refused if its groups cross.
 
 Where the proofs stop:
-- They can't tell whether your own rule is a matroid, and they take it that your function returns. If it panics or never ends, so does the call. Any table of allowed sets stands in for it.
+- They can't tell whether your own rule is a matroid. Your function may give any answers, but if it panics or never ends, so does the call.
+- They don't show that making a ready-made rule ends without a panic. That's only tested, and a negative quota does panic.
+- They only see the rule tests that go through the package's own `Rule.ask`. All do today, but nothing proves that.
 - They're made for groups and nodes that are Texts or Ints. The code is the same for other types.
-- They take Stet's libraries as given, such as its Map, Heap, sort and UnionFind, and don't cover running out of memory.
+- They take Stet's libraries as given, such as its Map, Heap, sort and UnionFind, and don't cover running time or running out of memory.
 - They say nothing about calling `allows` yourself with a repeated or unknown item.
 
 A program that imports the package proves some of these again for its own rules, which takes 15 to 35 seconds the first time.
@@ -190,7 +193,7 @@ A program that imports the package proves some of these again for its own rules,
 - Which `Flaw` a wrong answer gets, which item or rule a `BadRequirement` names, which groups a `CrossingGroups` names, and the words of each failure.
 - That the order of the required items doesn't change the answer.
 - Which rules that aren't matroids are caught out.
-- That every rule test goes through `Rule.ask`, which is where the proofs count them and look at their items.
+- That the limits on rule tests hold for `heaviest`'s search and both checkers when every call of a rule is counted, and not just those through `Rule.ask`.
 - That the rule tests are usually far fewer than their limit, which is loose.
 - That 500 items are solved, by test/large.stet and test/rota.stet. They print the searches' times, and set no limit on them.
 
