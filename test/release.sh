@@ -123,4 +123,41 @@ fn main() {
 }
 END
 
+# The package's claims are about what a custom rule answers, so they may not be provable for a rule
+# that calls the package. A program with no claims of its own mustn't have to prove any of them,
+# whichever calls it makes. Add each new public call here.
+expect_release every_call_in_a_rule "[0, 1] weigh 9" <<'END'
+import my/matroid { Rule }
+
+fn is_at_most(items: [Int], limit: Int) -> Bool { items.size <= limit }
+
+fn fits(items: [Int], weights: [Int]) -> Bool {
+  places = List.filled_by(weights.size, item => item)
+  {
+    only_these = Rule.quotas(places, place => Int(items.has(place)))
+    one_each = Rule.nested_quotas(places.map(place => List.filled(1, place)), _ => 1)
+    matroid.check(weights, only_these, one_each, matroid.heaviest(weights, only_these, one_each))
+
+    road = Rule.acyclic(places.map(place => (place, place + 1)))
+    any_two = Rule.custom(is_at_most(_, 2))
+    answer = matroid.fullest(weights, road, any_two, items)
+    matroid.check_fullest(weights, road, any_two, items, answer)
+    road.allows(answer.items)
+  } catch _ { false }
+}
+
+fn main() {
+  weights: List<Int> = [5, 4, 3]
+  rule = Rule.custom(fits(_, weights))
+  best = matroid.heaviest(weights, rule, rule)
+  Console.print("{best.items} weigh {best.weight}")
+}
+END
+
+if ! stet prove --json | grep -q '"all_claims":\[\]'; then
+  echo "a program with no claims has to prove some of the package's. Is there a proved require on a"
+  echo "pub function? Make that function internal."
+  status=1
+fi
+
 exit $status
