@@ -118,6 +118,8 @@ fn is_at_most(items: [Int], limit: Int) -> Bool { items.size <= limit }
 fn any_three() -> Rule { Rule.custom(is_at_most(_, 3)) }
 ```
 
+Your function may make ready-made rules and run searches. It's called for every test, so it's faster to make a rule once and pass it in.
+
 **The rule has to be a matroid, and the package can't establish that for you.** It means three things:
 1. The empty set is allowed.
 2. An allowed set is still allowed if you take items out of it.
@@ -187,7 +189,9 @@ Where the proofs stop:
 - They take Stet's libraries as given, such as its Map, Heap, sort and UnionFind, and don't cover running time or running out of memory.
 - They say nothing about calling `allows` yourself with a repeated or unknown item.
 
-A program that imports the package proves some of these again for its own rules, which takes 15 to 35 seconds the first time.
+A program that imports the package only proves these again if its own claims rely on them, which takes 15 to 35 seconds the first time. `stet prove deps` proves them all.
+
+Such a program has one limit. If its custom rule makes a ready-made rule or runs a search, the release stops on the package's claims, saying "It has to prove that the recursion ends". Make the ready-made rule outside and pass it in, as in `Rule.custom(fits(_, one_shift_each))`. For a search, check the answer in your own code and rest your claim on that check, or make it a `tested claim`.
 
 ## What's only tested
 - Which `Flaw` a wrong answer gets, which item or rule a `BadRequirement` names, which groups a `CrossingGroups` names, and the words of each failure.
@@ -195,6 +199,7 @@ A program that imports the package proves some of these again for its own rules,
 - Which rules that aren't matroids are caught out.
 - That the limits on rule tests hold for `heaviest`'s search and both checkers when every call of a rule is counted, and not just those through `Rule.ask`.
 - That the rule tests are usually far fewer than their limit, which is loose.
+- That a program can be released if its custom rule calls the package, by test/release.sh.
 - That 500 items are solved, by test/large.stet and test/rota.stet. They print the searches' times, and set no limit on them.
 
 As a check on the claims themselves, results are also compared with trying every subset for up to 8 items.

@@ -19,7 +19,7 @@ import ./sets { is_set, is_subset }
 part proofs/bonus, proofs/bottleneck
 
 // The caller has to check the result, since it means nothing unless both rules are matroids.
-pub fn propose(weights: [Int], first: Rule, second: Rule, required: [Int]) -> Filling
+internal fn propose(weights: [Int], first: Rule, second: Rule, required: [Int]) -> Filling
     fails NotAMatroid {
   proved require can_be_met(weights.size, first, second, required)
   claim if succeeds {

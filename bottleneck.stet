@@ -10,7 +10,7 @@ import ./sets { is_set, is_subset }
 part proofs/sweeps
 
 // A required item can't be swapped, so no path goes through one.
-pub fn find(candidates: [Candidate], is_required: [Bool]) -> List<Int> {
+internal fn find(candidates: [Candidate], is_required: [Bool]) -> List<Int> {
   proved require are_apart(candidates, is_required.size)
   claim never panics
   claim terminates

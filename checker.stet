@@ -145,7 +145,7 @@ fn greedy(rule: Rule, weights: [Int]) -> List<Int> {
   picks
 }
 
-pub fn total_weight(weights: [Int], items: [Int]) -> i128 {
+internal fn total_weight(weights: [Int], items: [Int]) -> i128 {
   proved require every item in items { 0 <= item < weights.size }
   claim result == weight_of(weights, items)
 

@@ -29,7 +29,7 @@ pub data Filling {
   second_weights: List<i128>,
 }
 
-pub fn check(weights: [Int], first: Rule, second: Rule, required: [Int], filling: Filling)
+internal fn check(weights: [Int], first: Rule, second: Rule, required: [Int], filling: Filling)
     fails Flaw {
   proved require can_be_met(weights.size, first, second, required)
   claim if succeeds { filling.is_well_formed(weights, first, second, required) }

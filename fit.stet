@@ -20,7 +20,7 @@ pub fn Fit.is_stale(self, is_chosen: [Bool]) -> Bool {
 
 // `n` is the number of items. The answer means nothing unless `chosen` is allowed.
 // `known_free` is the rule's answer for the same set.
-pub fn find(
+internal fn find(
   rule: Rule,
   chosen: [Int],
   known_free: List<Bool>?,

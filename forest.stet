@@ -65,7 +65,7 @@ pub fn Forest.allows(self, items: [Int]) -> Bool {
 
 // For a link that would close a cycle, the chosen links on that cycle. They're what is left once
 // every dead end has been trimmed away.
-pub fn Forest.blockers(self, chosen: [Int], item: Int) -> List<Int> {
+internal fn Forest.blockers(self, chosen: [Int], item: Int) -> List<Int> {
   proved require is_set(chosen + [item], @item_count())
   claim never panics
   claim terminates

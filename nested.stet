@@ -166,7 +166,7 @@ pub fn NestedQuotas.allows(self, items: [Int]) -> Bool {
 }
 
 // Says of each item whether all of its groups have room for one more than the chosen items.
-pub fn NestedQuotas.have_room(self, chosen: [Int]) -> List<Bool> {
+internal fn NestedQuotas.have_room(self, chosen: [Int]) -> List<Bool> {
   proved require is_set(chosen, @item_count())
   claim result.size == @item_count()
   claim if @are_met_by(chosen) {
@@ -179,7 +179,7 @@ pub fn NestedQuotas.have_room(self, chosen: [Int]) -> List<Bool> {
 
 // For an item that has a full group, the chosen items that it could replace. They're those of its
 // full group with the least quota, since they're in all of its other full groups too.
-pub fn NestedQuotas.blockers(self, chosen: [Int], item: Int) -> List<Int> {
+internal fn NestedQuotas.blockers(self, chosen: [Int], item: Int) -> List<Int> {
   proved require is_set(chosen + [item], @item_count())
   claim is_set(result, @item_count()) and is_subset(result, chosen)
   claim if @are_met_by(chosen) and not @are_met_by(chosen + [item]) { @is_circuit(result, item) }

@@ -7,7 +7,7 @@ pub data Crossing { shared_item: Size, first: Size, second: Size }
 
 // Goes through the groups from the largest to the smallest. If they nest, all of a group's items
 // were last seen in the same group, which is the next one out.
-pub fn find_crossing(members: [List<Size>], item_count: Size) -> Crossing? {
+internal fn find_crossing(members: [List<Size>], item_count: Size) -> Crossing? {
   proved require every items in members { is_set(items, item_count) }
   claim if result is some(found) {
     found.first < members.size

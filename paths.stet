@@ -48,7 +48,7 @@ pub type Paths { labels: List<Label>, pub readonly graph: ProofOnly<Graph> }
 
 // Each cost stays between 0 and its item's weight, or at 0 for an item of no positive weight, so
 // nothing here can overflow.
-pub fn Paths.search(
+internal fn Paths.search(
   weights: [i128],
   candidates: [Candidate],
   floor: [i128],
@@ -226,7 +226,7 @@ fn Paths.improve(edit self, from: Int, edge: Edge, weights: [i128]) -> Bool fail
 }
 
 // Raises each item's floor to its cost, but by no more than `limit`.
-pub fn Paths.raise(self, floor: [i128], limit: i128) -> List<i128> {
+internal fn Paths.raise(self, floor: [i128], limit: i128) -> List<i128> {
   proved require is_valid_floor(floor, @graph.size()) and limit >= 0
   claim never panics
   claim is_valid_floor(result, floor.size)
@@ -240,7 +240,7 @@ pub fn Paths.gain(self, weights: [i128], item: Int) -> i128 { weights[item] - @l
 
 // The items on the path that gains the most, from its end to its start, or none if no path gains.
 // In a tie it's the shortest, since each item that's dropped means finding blockers again.
-pub fn Paths.best(self, weights: [i128], candidates: [Candidate]) -> List<Int>? {
+internal fn Paths.best(self, weights: [i128], candidates: [Candidate]) -> List<Int>? {
   proved require @graph.is_of(weights, candidates) and @is_settled()
   claim never panics
   claim terminates

@@ -29,7 +29,7 @@ pub fn Queue.new(ranks: [Rank]) -> Queue {
   }
 }
 
-pub fn Queue.lower(edit self, item: Int, rank: Rank) {
+internal fn Queue.lower(edit self, item: Int, rank: Rank) {
   proved require 0 <= item < @ranks.size and not @ranks[item].is_below(rank)
   claim never panics
   claim @ranks == (old @ranks).with_item_at(item, rank) and @is_done == old @is_done
@@ -39,7 +39,7 @@ pub fn Queue.lower(edit self, item: Int, rank: Rank) {
 }
 
 // Returns a waiting item of the lowest rank, which is then done.
-pub fn Queue.next(edit self) -> Int {
+internal fn Queue.next(edit self) -> Int {
   proved require @is_done.has(false)
   claim never panics
   claim terminates

@@ -51,7 +51,7 @@ pub fn Quotas.allows(self, items: [Int]) -> Bool {
 }
 
 // For an item whose group is full, the chosen items that it could replace.
-pub fn Quotas.blockers(self, chosen: [Int], item: Int) -> List<Int> {
+internal fn Quotas.blockers(self, chosen: [Int], item: Int) -> List<Int> {
   proved require is_set(chosen + [item], @item_count())
   claim is_set(result, @item_count()) and is_subset(result, chosen)
   claim if @are_met_by(chosen) and not @are_met_by(chosen + [item]) { @is_circuit(result, item) }

@@ -28,7 +28,7 @@ pub data Outcome {
 }
 
 // The caller has to check the result, since it means nothing unless both rules are matroids.
-pub fn propose(weights: [Int], first: Rule, second: Rule) -> Solution fails NotAMatroid {
+internal fn propose(weights: [Int], first: Rule, second: Rule) -> Solution fails NotAMatroid {
   proved require first.is_for(weights.size) and second.is_for(weights.size)
   claim if succeeds { is_tidy(weights, result) }
   claim if are_matroids(weights, first, second) {
@@ -55,7 +55,8 @@ pub fn propose(weights: [Int], first: Rule, second: Rule) -> Solution fails NotA
 
 // The search itself. Its weights are wide enough for a caller to add a bonus to any Int. None is
 // above `limit`, which only affects how ties are broken.
-pub fn run(weights: [i128], limit: i128, first: Rule, second: Rule) -> Outcome fails NotAMatroid {
+internal fn run(weights: [i128], limit: i128, first: Rule, second: Rule) -> Outcome
+    fails NotAMatroid {
   proved require limit > 0 and every weight in weights { weight <= limit }
   proved require first.is_for(weights.size) and second.is_for(weights.size)
   claim if succeeds {
