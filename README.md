@@ -154,6 +154,8 @@ For n items, either search makes at most (n + 1)³ rule tests whatever the weigh
 
 On the rotas in test/rota.stet, the searches are about 2 to 5 times as fast with `Rule.nested_quotas` as with two quota rules inside a custom one. Testing one set takes about the same time with either, for hundreds of items.
 
+Deadlines are nested quotas too: a job's groups are all the days from its deadline on, and day d's quota is d. In test/deadlines.stet, 900 jobs have up to 675 groups each, and are built to force many swaps. Including making the rules, `heaviest` takes about 1.2 s and `fullest` 1.5 s, where plain quotas take 1.0 and 1.3 s. Testing one set goes through all of its items' groups, so give such a rule straight to the search, and not inside a custom one.
+
 Use a ready-made rule where one fits. A custom rule is slowest when an item could replace any of hundreds of chosen ones, since only tests can find those. Ordinary problems can be like that: with two rules of deadlines like the demo's, 900 random jobs take 4 to 20 s.
 
 ## What's proved
@@ -201,5 +203,6 @@ Such a program has one limit. If its custom rule makes a ready-made rule or runs
 - That the rule tests are usually far fewer than their limit, which is loose.
 - That a program can be released if its custom rule calls the package, by test/release.sh.
 - That 500 items are solved, by test/large.stet and test/rota.stet. They print the searches' times, and set no limit on them.
+- That deadlines take at most three times as long as plain quotas, by test/deadlines.stet.
 
 As a check on the claims themselves, results are also compared with trying every subset for up to 8 items.

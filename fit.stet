@@ -1,6 +1,7 @@
 // Works out how an item could join the chosen set under one rule. All of the search's rule tests
 // are made here.
 
+import ./nested { Tally }
 import ./proofs/circuits { are_replaceable, range_has_no_blocker, replaceable_are_a_circuit }
 import ./rule { Rule }
 import ./sets { is_set, is_subset }
@@ -19,23 +20,17 @@ pub fn Fit.is_stale(self, is_chosen: [Bool]) -> Bool {
 }
 
 // `n` is the number of items. The answer means nothing unless `chosen` is allowed.
-// `known_free` is the rule's answer for the same set.
-internal fn find(
-  rule: Rule,
-  chosen: [Int],
-  known_free: List<Bool>?,
-  item: Int,
-  n: ProofOnly<Size>,
-) -> Fit {
+// `tally` is the rule's own, for the same set.
+internal fn find(rule: Rule, chosen: [Int], tally: Tally?, item: Int, n: ProofOnly<Size>) -> Fit {
   proved require rule.is_for(n) and is_set(chosen + [item], n)
-  proved require if known_free is some(is_free) { rule.can_add_each(is_free, chosen, n) }
+  proved require rule.is_tally_of(tally, chosen)
   claim result.is_among(chosen)
   claim if rule.is_matroid(n) and rule.permits(chosen, n) { result.is_true(rule, chosen, item, n) }
   claim Rule.ask.calls.size <= 2 * chosen.size + 1
 
-  if known_free is some(is_free) and is_free[item] { return :free }
-  if rule.allows_with(chosen, item, n) { return :free }
-  :blocked_by(rule.known_blockers(chosen, item, n) else search_for_blockers(rule, chosen, item, n))
+  if rule.has_room(chosen, tally, item, n) { return :free }
+  known = rule.known_blockers(chosen, tally, item, n)
+  :blocked_by(known else search_for_blockers(rule, chosen, item, n))
 }
 
 // Dropping some chosen items makes room just if one of them is a blocker. So halving finds a few

@@ -7,14 +7,23 @@ import ./sets { is_set, is_subset }
 
 part proofs/nested, proofs/numbering
 
-// Groups are numbered from 0. `groups_of` has a list for each item, and `quota_of` an entry for
-// each group.
-pub type NestedQuotas { groups_of: List<List<Size>>, quota_of: List<Quota> }
+// Groups are numbered from 0. `groups_of` has a list for each item. `quota_of` has an entry for
+// each group, and `rivals_of` has the items that compete for that quota, in ascending order.
+pub type NestedQuotas {
+  groups_of: List<List<Size>>,
+  quota_of: List<Quota>,
+  rivals_of: List<List<Size>>,
+}
   claim every groups in @groups_of {
     every group in groups { group < @quota_of.size }
   }
   claim every groups in @groups_of { groups.all_distinct(group => group) }
   claim are_nested(@groups_of, @quota_of)
+  claim are_rivals(@groups_of, @quota_of, @rivals_of)
+
+// A set, and how many of its items are in each group. Counting takes as long as all of their lists
+// of groups, so the search does it once a round, and not for each item that it tries.
+internal type Tally { is_chosen: List<Bool>, used: List<Int> }
 
 // The caller's `groups[item][first]` and `groups[item][second]` each have an item that the other
 // lacks. Such quotas usually aren't a matroid, so a search could return a set that can be beaten,
@@ -94,14 +103,15 @@ fn NestedQuotas.of_numbers(numbered: [List<Size>], take quota_of: List<Quota>) -
 
   groups_of = numbered.map(without_repeats)
   proof repeats_change_nothing(numbered, groups_of, quota_of)
-  if nesting.find_crossing(rivals(groups_of, quota_of), groups_of.size) is some(crossing) {
+  rivals_of = rivals(groups_of, quota_of)
+  if nesting.find_crossing(rivals_of, groups_of.size) is some(crossing) {
     listed = numbered[crossing.shared_item]
     first = listed.find(crossing.first) else panic("the shared item is in both groups")
     second = listed.find(crossing.second) else panic("the shared item is in both groups")
     fail CrossingGroups { item: crossing.shared_item, first, second }
   }
 
-  NestedQuotas { groups_of, quota_of }
+  NestedQuotas { groups_of, quota_of, rivals_of }
 }
 
 fn without_repeats(groups: [Size]) -> List<Size> {
@@ -118,8 +128,7 @@ fn without_repeats(groups: [Size]) -> List<Size> {
 fn rivals(groups_of: [List<Size>], quota_of: [Quota]) -> List<List<Size>> {
   proved require are_below(groups_of, quota_of.size)
   proved require every groups in groups_of { groups.all_distinct(group => group) }
-  claim result.size == quota_of.size
-  claim every group, items in result { items == rivals_for(groups_of, quota_of, group) }
+  claim are_rivals(groups_of, quota_of, result)
 
   var members = List.filled(quota_of.size, List<Size>())
   for item, groups in groups_of {
@@ -165,60 +174,60 @@ pub fn NestedQuotas.allows(self, items: [Int]) -> Bool {
   true
 }
 
-// Says of each item whether all of its groups have room for one more than the chosen items.
-internal fn NestedQuotas.have_room(self, chosen: [Int]) -> List<Bool> {
+internal fn NestedQuotas.tally(self, chosen: [Int]) -> Tally {
   proved require is_set(chosen, @item_count())
-  claim result.size == @item_count()
-  claim if @are_met_by(chosen) {
-    every item, has_room in result { has_room == @are_met_by(chosen + [item]) }
-  }
-
-  used = @tally(chosen)
-  @groups_of.map(groups => groups.all(group => used[group] < @quota_of[group]))
-}
-
-// For an item that has a full group, the chosen items that it could replace. They're those of its
-// full group with the least quota, since they're in all of its other full groups too.
-internal fn NestedQuotas.blockers(self, chosen: [Int], item: Int) -> List<Int> {
-  proved require is_set(chosen + [item], @item_count())
-  claim is_set(result, @item_count()) and is_subset(result, chosen)
-  claim if @are_met_by(chosen) and not @are_met_by(chosen + [item]) { @is_circuit(result, item) }
-
-  used = @tally(chosen)
-  full = @groups_of[item].filter(group => used[group] >= @quota_of[group])
-  tightest = full.min_by(group => @quota_of[group]) else return []
-  blockers = chosen.filter(other => @groups_of[other].has(tightest))
-  prove blockers.size == @used(chosen, tightest) by {
-    count_same(
-      chosen,
-      other => @groups_of[other].has(tightest),
-      other => has_group(@groups_of, tightest, other),
-    )
-  }
-
-  proof if @are_met_by(chosen) { @tightest_is_a_circuit(chosen, item, tightest, blockers) }
-  blockers
-}
-
-// How many of the items are in each group.
-fn NestedQuotas.tally(self, items: [Int]) -> List<Int> {
-  proved require every item in items { 0 <= item < @item_count() }
   claim never panics
-  claim result.size == @quota_of.size
-  claim every group, count in result { count == @used(items, group) }
+  claim @is_tally_of(result, chosen)
 
-  var used = List.filled(@quota_of.size, 0)
-  for at, item in items {
+  var is_chosen = List.filled(@groups_of.size, false), used = List.filled(@quota_of.size, 0)
+  for item in chosen { is_chosen[item] = true }
+  for at, item in chosen {
     for done, group in @groups_of[item] {
       invariant every each, count in used {
-        count == @used(items[..at], each) + Int(@groups_of[item][..done].has(each))
+        count == @used(chosen[..at], each) + Int(@groups_of[item][..done].has(each))
       }
 
       used[group] += 1
     }
   }
 
-  used
+  Tally { is_chosen, used }
+}
+
+// Says whether all of the item's groups have room for one more than the chosen items.
+internal fn NestedQuotas.has_room(
+  self,
+  tally: Tally,
+  item: Int,
+  chosen: ProofOnly<List<Int>>,
+) -> Bool {
+  proved require @is_tally_of(tally, chosen) and 0 <= item < @item_count()
+  claim if @are_met_by(chosen) { result == @are_met_by(chosen + [item]) }
+
+  @groups_of[item].all(group => tally.used[group] < @quota_of[group])
+}
+
+// For an item that has a full group, the chosen items that it could replace. They're those of its
+// full group with the least quota, since they're in all of its other full groups too.
+internal fn NestedQuotas.blockers(
+  self,
+  tally: Tally,
+  item: Int,
+  chosen: ProofOnly<List<Int>>,
+) -> List<Int> {
+  proved require @is_tally_of(tally, chosen) and is_set(chosen + [item], @item_count())
+  claim is_set(result, @item_count()) and is_subset(result, chosen)
+  claim if @are_met_by(chosen) and not @are_met_by(chosen + [item]) { @is_circuit(result, item) }
+
+  full = @groups_of[item].filter(group => tally.used[group] >= @quota_of[group])
+  tightest = full.min_by(group => @quota_of[group]) else return []
+  blockers: List<Int> = @rivals_of[tightest].filter(rival => tally.is_chosen[rival]).map(Int)
+  proof if @are_met_by(chosen) {
+    @chosen_rivals_fill(chosen, item, tightest, blockers)
+    @tightest_is_a_circuit(chosen, item, tightest, blockers)
+  }
+
+  blockers
 }
 
 // The terms below are for claims, and are never compiled.
@@ -277,6 +286,13 @@ spec fn NestedQuotas.used(self, items: [Int], group: Int) -> Int {
 
 pub spec fn NestedQuotas.are_met_by(self, items: [Int]) -> Bool {
   are_met(@groups_of, @quota_of, items)
+}
+
+internal spec fn NestedQuotas.is_tally_of(self, tally: Tally, chosen: [Int]) -> Bool {
+  tally.is_chosen.size == @item_count()
+    and tally.used.size == @quota_of.size
+    and (every item, is_in in tally.is_chosen { is_in == chosen.has(item) })
+    and every group, count in tally.used { count == @used(chosen, group) }
 }
 
 // With the item, these are just one more than a group's quota.

@@ -3,7 +3,7 @@
 
 import ./cycles { has_cycle }
 import ./forest { Forest }
-import ./nested { CrossingGroups, NestedQuotas, has_crossing, is_within_all }
+import ./nested { CrossingGroups, NestedQuotas, Tally, has_crossing, is_within_all }
 import ./quotas { Quota, Quotas, is_within }
 import ./sets { is_set, is_subset }
 
@@ -121,21 +121,47 @@ internal fn Rule.allows_with(self, items: [Int], item: Int, n: ProofOnly<Size>) 
   @ask(items + [item], n)
 }
 
-// Says of each item that isn't in an allowed set whether it could be added. Only nested quotas work
-// that out for all items at once, which is what makes them faster than a custom rule.
-internal fn Rule.known_free(self, chosen: [Int], n: ProofOnly<Size>) -> List<Bool>? {
+// Only nested quotas count the chosen set ahead of the items that are tried against it, which is
+// what makes them faster than a custom rule.
+internal fn Rule.tally(self, chosen: [Int], n: ProofOnly<Size>) -> Tally? {
   proved require @is_for(n) and is_set(chosen, n)
-  claim if result is some(is_free) { @can_add_each(is_free, chosen, n) } by {
-    pigeonhole_in_range(chosen, item => item, 0, n)
+  claim @is_tally_of(result, chosen)
+
+  if @kind is :nested(quotas) { quotas.tally(chosen) } else { none }
+}
+
+// Says whether an item can be added to an allowed set.
+internal fn Rule.has_room(
+  self,
+  chosen: [Int],
+  tally: Tally?,
+  item: Int,
+  n: ProofOnly<Size>,
+) -> Bool {
+  proved require @is_for(n) and is_set(chosen + [item], n) and @is_tally_of(tally, chosen)
+  claim if @permits(chosen, n) { result == @permits(chosen + [item], n) } by {
+    pigeonhole_in_range(chosen + [item], each => each, 0, n)
   }
 
-  if @kind is :nested(quotas) { quotas.have_room(chosen) } else { none }
+  claim Rule.ask.calls.size <= 1
+
+  if @kind is :nested(quotas) and tally is some(counts) {
+    quotas.has_room(counts, item, proof_only(chosen))
+  } else {
+    @allows_with(chosen, item, n)
+  }
 }
 
 // For an item that can't be added to an allowed set, the items that it could replace. It's none for
 // a custom rule, which can only be tested.
-internal fn Rule.known_blockers(self, chosen: [Int], item: Int, n: ProofOnly<Size>) -> List<Int>? {
-  proved require @is_for(n) and is_set(chosen + [item], n)
+internal fn Rule.known_blockers(
+  self,
+  chosen: [Int],
+  tally: Tally?,
+  item: Int,
+  n: ProofOnly<Size>,
+) -> List<Int>? {
+  proved require @is_for(n) and is_set(chosen + [item], n) and @is_tally_of(tally, chosen)
   claim if result is some(blockers) { is_subset(blockers, chosen) }
   claim if result is some(blockers) and @permits(chosen, n) and not @permits(chosen + [item], n) {
     @is_circuit(blockers, item, n)
@@ -145,7 +171,7 @@ internal fn Rule.known_blockers(self, chosen: [Int], item: Int, n: ProofOnly<Siz
 
   match @kind {
     :quotas(quotas) => quotas.blockers(chosen, item)
-    :nested(quotas) => quotas.blockers(chosen, item)
+    :nested(quotas) => quotas.blockers(try tally, item, proof_only(chosen))
     :acyclic(forest) => forest.blockers(chosen, item)
     :custom(_) => none
   }
@@ -216,12 +242,13 @@ pub spec fn Rule.can_grow(self, n: Int) -> Bool {
   }
 }
 
-// Any one of the marked items that isn't chosen yet could be added.
-pub spec fn Rule.can_add_each(self, is_free: [Bool], chosen: [Int], n: Int) -> Bool {
-  is_free.size == n and every item in 0..n {
-    if is_free[item] and not chosen.has(item) and @permits(chosen, n) {
-      @permits(chosen + [item], n)
-    }
+// A `proved require` names this, so it mustn't depend on what a custom rule answers. Otherwise a
+// program whose rule calls `heaviest` couldn't rely on the package's claims.
+internal spec fn Rule.is_tally_of(self, tally: Tally?, chosen: [Int]) -> Bool {
+  if @kind is :nested(quotas) {
+    tally is some(counts) and quotas.is_tally_of(counts, chosen)
+  } else {
+    true
   }
 }
 

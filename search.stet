@@ -173,17 +173,17 @@ fn refresh(
   claim Rule.ask.calls.size <= (old candidates).size * tests_each
 
   n: ProofOnly<Size> = proof_only(is_chosen.size)
-  first_free = first.known_free(chosen, n)
-  second_free = second.known_free(chosen, n)
+  first_tally = first.tally(chosen, n)
+  second_tally = second.tally(chosen, n)
   for at, edit each in candidates {
     invariant Rule.ask.calls.size <= at * tests_each
 
     if each.first.is_stale(is_chosen) {
-      each.first = fit.find(first, chosen, first_free, each.item, n)
+      each.first = fit.find(first, chosen, first_tally, each.item, n)
     }
 
     if each.second.is_stale(is_chosen) {
-      each.second = fit.find(second, chosen, second_free, each.item, n)
+      each.second = fit.find(second, chosen, second_tally, each.item, n)
     }
   }
 }

@@ -27,6 +27,15 @@ pub proof fn NestedQuotas.can_shrink(self, small: [Int], large: [Int]) {
   claim @are_met_by(small)
 }
 
+// Of the item's groups that are full, this one has the least quota.
+spec fn NestedQuotas.is_tightest(self, chosen: [Int], item: Int, tightest: Int) -> Bool {
+  has_group(@groups_of, tightest, item)
+    and @used(chosen, tightest) >= @quota_of[tightest]
+    and every group in @groups_of[item] {
+      @used(chosen, group) < @quota_of[group] or @quota_of[tightest] <= @quota_of[group]
+    }
+}
+
 proof fn NestedQuotas.tightest_is_a_circuit(
   self,
   chosen: [Int],
@@ -34,13 +43,9 @@ proof fn NestedQuotas.tightest_is_a_circuit(
   tightest: Int,
   blockers: [Int],
 ) {
-  require @are_met_by(chosen), has_group(@groups_of, tightest, item)
+  require @are_met_by(chosen), @is_tightest(chosen, item, tightest)
   require blockers.all_distinct(each => each), is_subset(blockers, chosen)
   require blockers.size == @quota_of[tightest], @used(blockers, tightest) == blockers.size
-  require every group in @groups_of[item] {
-    @used(chosen, group) < @quota_of[group] or @quota_of[tightest] <= @quota_of[group]
-  }
-
   claim @is_circuit(blockers, item)
 
   prove every at in 0..blockers.size { @are_met_by(blockers.without(at) + [item]) } by {
@@ -145,6 +150,59 @@ proof fn NestedQuotas.turned_away_competes(self, chosen: [Int], item: Int, group
 
   usable = usable_below(@groups_of, @quota_of, group, @groups_of.size)
   counts_no_more(chosen + [item], usable, each => has_group(@groups_of, group, each))
+}
+
+// If an item's tightest group has any chosen items, no quota of 0 keeps that item out. So the group
+// has too little room for its usable items, and they're all its rivals.
+proof fn NestedQuotas.chosen_in_tightest_competes(
+  self,
+  chosen: [Int],
+  item: Int,
+  tightest: Int,
+  other: Int,
+) {
+  require is_set(chosen + [item], @item_count()),
+    @are_met_by(chosen),
+    @is_tightest(chosen, item, tightest)
+  claim if chosen.has(other) and has_group(@groups_of, tightest, other) {
+    @competes(other, tightest)
+  }
+
+  if chosen.has(other) and has_group(@groups_of, tightest, other) {
+    @allowed_items_are_usable(chosen)
+    prove @quota_of[tightest] > 0
+    prove is_usable(@groups_of, @quota_of, item)
+    @turned_away_competes(chosen, item, tightest)
+    prove @competes(item, tightest)
+  }
+}
+
+proof fn NestedQuotas.chosen_rivals_fill(
+  self,
+  chosen: [Int],
+  item: Int,
+  tightest: Int,
+  blockers: [Int],
+) {
+  require is_set(chosen + [item], @item_count()), @are_met_by(chosen)
+  require @is_tightest(chosen, item, tightest)
+  require blockers.all_distinct(each => each)
+  require every each in blockers { chosen.has(each) and @competes(each, tightest) }
+  require every each in chosen { blockers.has(each) or not @competes(each, tightest) }
+  claim blockers.size == @quota_of[tightest] and @used(blockers, tightest) == blockers.size
+
+  // Importers prove this again, and the steps keep that quick.
+  prove every each in chosen {
+    blockers.has(each) or not has_group(@groups_of, tightest, each)
+  } by {
+    @chosen_in_tightest_competes(chosen, item, tightest, each)
+  }
+
+  // So the two lists have the same items in the group.
+  prove @used(blockers, tightest) == @used(chosen, tightest) by {
+    counts_no_more(blockers, chosen, each => has_group(@groups_of, tightest, each))
+    counts_no_more(chosen, blockers, each => has_group(@groups_of, tightest, each))
+  }
 }
 
 // The larger set has no more items in the smaller's full groups, so it has more outside them.

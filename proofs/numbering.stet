@@ -58,6 +58,11 @@ spec fn rivals_for(groups_of: [List<Size>], quota_of: [Quota], group: Int) -> Li
   if usable.size > (quota_of.get(group) else 0) { usable } else { [] }
 }
 
+spec fn are_rivals(groups_of: [List<Size>], quota_of: [Quota], rivals_of: [List<Size>]) -> Bool {
+  rivals_of.size == quota_of.size
+    and every group, items in rivals_of { items == rivals_for(groups_of, quota_of, group) }
+}
+
 spec fn are_nested(groups_of: [List<Size>], quota_of: [Quota]) -> Bool {
   opaque
 
