@@ -123,10 +123,9 @@ fn main() {
 }
 END
 
-# The package's claims are about what a custom rule answers, so they may not be provable for a rule
-# that calls the package. A program with no claims of its own mustn't have to prove any of them,
-# whichever calls it makes. Add each new public call here.
-expect_release every_call_in_a_rule "[0, 1] weigh 9" <<'END'
+# The package's claims are about what a custom rule answers, so they can turn into a recursion when
+# that rule calls the package. Add each new public call here.
+cat > "$work/every_call.stet" <<'END'
 import my/matroid { Rule }
 
 fn is_at_most(items: [Int], limit: Int) -> Bool { items.size <= limit }
@@ -154,10 +153,24 @@ fn main() {
 }
 END
 
+expect_release every_call_in_a_rule "[0, 1] weigh 9" < "$work/every_call.stet"
 if ! stet prove --json | grep -q '"all_claims":\[\]'; then
   echo "a program with no claims has to prove some of the package's. Is there a proved require on a"
   echo "pub function? Make that function internal."
   status=1
 fi
+
+# A program that has any claim of its own proves many of the package's again, for its own rules.
+cat >> "$work/every_call.stet" <<'END'
+
+pub fn plan(weights: [Int], people: [Text], links: [(Int, Int)]) -> List<Int> {
+  proved require people.size == weights.size and links.size == weights.size
+  claim succeeds
+
+  matroid.heaviest(weights, Rule.quotas(people, _ => 1), Rule.acyclic(links)).items
+}
+END
+
+expect_release with_a_claim "[0, 1] weigh 9" < "$work/every_call.stet"
 
 exit $status
