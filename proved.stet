@@ -49,6 +49,42 @@ pub fn check_fullest_always_ends(
   matroid.check_fullest(weights, first, second, required, answer)
 }
 
+// Nor can the ready-made rules claim that they're matroids, or what they permit, since a caller's
+// custom rule may be what makes them.
+pub fn quotas_are_a_matroid(groups: [Text], quota: fn(Text) -> Quota) -> Rule {
+  claim result.is_for(groups.size) and result.is_matroid(groups.size)
+  claim every items: List<Int> {
+    result.permits(items, groups.size)
+      == (is_set(items, groups.size) and is_within(groups, quota, items))
+  }
+
+  Rule.quotas(groups, quota)
+}
+
+pub fn nested_quotas_are_a_matroid(groups: [List<Int>], quota: fn(Int) -> Quota) -> Rule {
+  claim if succeeds {
+    result.is_for(groups.size) and result.is_matroid(groups.size)
+  }
+
+  claim if succeeds {
+    every items: List<Int> {
+      result.permits(items, groups.size)
+        == (is_set(items, groups.size) and is_within_all(groups, quota, items))
+    }
+  }
+
+  Rule.nested_quotas(groups, quota)
+}
+
+pub fn acyclic_is_a_matroid(links: [(Text, Text)]) -> Rule {
+  claim result.is_for(links.size) and result.is_matroid(links.size)
+  claim every items: List<Int> {
+    result.permits(items, links.size) == (is_set(items, links.size) and not has_cycle(links, items))
+  }
+
+  Rule.acyclic(links)
+}
+
 // The rest put the calls together as a user would, and speak only of the user's own data.
 
 pub fn custom_allows(allowed: [List<Int>], items: [Int]) -> Bool {

@@ -29,15 +29,13 @@ WrongItemCount is Shown {
 // Item i belongs to `groups[i]`, and a set may have at most `quota(group)` items from each group.
 // `quota` is called once for each group.
 pub fn Rule.quotas<Group: Key + Copy>(groups: [Group], quota: fn(Group) -> Quota) -> Rule {
-  claim result.is_for(groups.size) and result.is_matroid(groups.size)
+  claim result.is_ready_made_for(groups.size)
   claim every items: List<Int> {
-    result.permits(items, groups.size)
+    result.ready_made_permits(items, groups.size)
       == (is_set(items, groups.size) and is_within(groups, quota, items))
   }
 
-  rule = Rule { kind: :quotas(Quotas.new(groups, quota)) }
-  proof rule.ready_made_is_matroid(groups.size)
-  rule
+  Rule { kind: :quotas(Quotas.new(groups, quota)) }
 }
 
 // Item i counts against each group in `groups[i]`, once however often it's listed, and a set may
@@ -51,34 +49,29 @@ pub fn Rule.nested_quotas<Group: Key + Copy>(
   quota: fn(Group) -> Quota,
 ) -> Rule fails CrossingGroups {
   claim fails == has_crossing(groups, quota)
-  claim if succeeds {
-    result.is_for(groups.size) and result.is_matroid(groups.size)
-  }
+  claim if succeeds { result.is_ready_made_for(groups.size) }
 
   claim if succeeds {
     every items: List<Int> {
-      result.permits(items, groups.size)
+      result.ready_made_permits(items, groups.size)
         == (is_set(items, groups.size) and is_within_all(groups, quota, items))
     }
   }
 
-  rule = Rule { kind: :nested(NestedQuotas.new(groups, quota)) }
-  proof rule.ready_made_is_matroid(groups.size)
-  rule
+  Rule { kind: :nested(NestedQuotas.new(groups, quota)) }
 }
 
 // Item i is a link between the two nodes of `links[i]`, and a set may not contain a cycle. Links
 // have no direction. Two links between the same nodes are a cycle, and so is one from a node to
 // itself.
 pub fn Rule.acyclic<Node: Key + Copy>(links: [(Node, Node)]) -> Rule {
-  claim result.is_for(links.size) and result.is_matroid(links.size)
+  claim result.is_ready_made_for(links.size)
   claim every items: List<Int> {
-    result.permits(items, links.size) == (is_set(items, links.size) and not has_cycle(links, items))
+    result.ready_made_permits(items, links.size)
+      == (is_set(items, links.size) and not has_cycle(links, items))
   }
 
-  rule = Rule { kind: :acyclic(Forest.new(links)) }
-  proof rule.ready_made_is_matroid(links.size)
-  rule
+  Rule { kind: :acyclic(Forest.new(links)) }
 }
 
 // Your own rule. `allows` is a named function, or a call such as `fits(_, jobs)`. It's given the
@@ -215,6 +208,22 @@ pub spec fn Rule.is_obeyed_by(self, items: [Int]) -> Bool {
 // The items are a set that obeys the rule.
 pub spec fn Rule.permits(self, items: [Int], item_count: Int) -> Bool {
   items.size <= Size.max_items() and is_set(items, item_count) and @is_obeyed_by(items)
+}
+
+// A custom rule may make a ready-made one, so the claims of making one mustn't lead to what a
+// custom rule answers, or they'd be defined in terms of themselves. They use these two terms, and
+// lemmas in proofs/rule.stet turn those into `is_matroid` and `permits`.
+pub spec fn Rule.is_ready_made_for(self, item_count: Int) -> Bool {
+  not @is_custom() and @is_for(item_count)
+}
+
+pub spec fn Rule.ready_made_permits(self, items: [Int], item_count: Int) -> Bool {
+  items.size <= Size.max_items() and is_set(items, item_count) and match @kind {
+    :quotas(quotas) => quotas.are_met_by(items)
+    :nested(quotas) => quotas.are_met_by(items)
+    :acyclic(forest) => forest.is_forest(items)
+    :custom(_) => false
+  }
 }
 
 // The three conditions that are listed at `Rule.custom`.

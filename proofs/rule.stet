@@ -28,10 +28,17 @@ pub spec fn Rule.addable(self, n: Size, small: [Int], large: [Int]) -> Int {
   large.first_where(item => @permits(small + [item], n)) else 0
 }
 
-pub proof fn Rule.ready_made_is_matroid(self, n: Size) {
-  claim if not @is_custom() and @is_for(n) { @is_matroid(n) }
+// The prover applies this lemma and the next wherever a ready-made rule has been made.
+pub proof fn Rule.ready_made_permits_the_same(self, items: [Int], n: Size) {
+  about @is_ready_made_for(n), @permits(items, n)
+  claim if @is_ready_made_for(n) { @permits(items, n) == @ready_made_permits(items, n) }
+}
 
-  if not @is_custom() and @is_for(n) {
+pub proof fn Rule.ready_made_is_matroid(self, n: Size) {
+  about @is_ready_made_for(n)
+  claim if @is_ready_made_for(n) { @is_matroid(n) }
+
+  if @is_ready_made_for(n) {
     prove every small: List<Int> {
       every large: List<Int> {
         if @permits(large, n) and is_set(small, n) and (every item in small { large.has(item) }) {
