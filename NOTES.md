@@ -13,7 +13,7 @@
 7. A quota is never exceeded, however many an item counts against. An acyclic rule never lets a cycle through. A ready-made rule refuses no other set, and is always a matroid.
 8. Any integer weights work. Nothing overflows.
 9. My rule is tested a polynomial number of times, whatever the weights and even if it isn't a matroid, so hundreds of items are practical. It's only asked about real items, with none repeated.
-10. My program can be released whatever its custom rule calls, unless my own claims rely on the package's. So no `pub` function has a `proved require`, which my release would have to prove again.
+10. My program can be released even if its custom rule makes a ready-made rule, or runs a search or a checker. README.md gives the one limit, on my own claims. So no `pub` function has a `proved require`, and no `proved require` or claim of making a rule leads to what a custom rule answers.
 
 ## Other rules
 - The same call always returns the same set. Which of several tied sets that is may change if the items or the rules are reordered, but not if the required items are.

@@ -191,9 +191,9 @@ Where the proofs stop:
 - They take Stet's libraries as given, such as its Map, Heap, sort and UnionFind, and don't cover running time or running out of memory.
 - They say nothing about calling `allows` yourself with a repeated or unknown item.
 
-A program that imports the package only proves these again if its own claims rely on them, which takes 15 to 35 seconds the first time. `stet prove deps` proves them all.
+A program that has no claims of its own proves none of these again. One that has any proves some of them for its own rules, which takes 15 to 45 seconds the first time.
 
-Such a program has one limit. If its custom rule makes a ready-made rule or runs a search, the release stops on the package's claims, saying "It has to prove that the recursion ends". Make the ready-made rule outside and pass it in, as in `Rule.custom(fits(_, one_shift_each))`. For a search, check the answer in your own code and rest your claim on that check, or make it a `tested claim`.
+There's one limit. If your custom rule calls a search or a checker, your own claims can't rely on what those promise, such as that `heaviest` succeeds, since the promise would be defined in terms of itself. The release stops, saying "It has to prove that the recursion ends", or that a proof "can't use" one of the package's claims. Make that claim of yours a `tested claim`. Your other claims are still proved.
 
 ## What's only tested
 - Which `Flaw` a wrong answer gets, which item or rule a `BadRequirement` names, which groups a `CrossingGroups` names, and the words of each failure.

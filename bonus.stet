@@ -21,12 +21,15 @@ part proofs/bonus, proofs/bottleneck
 // The caller has to check the result, since it means nothing unless both rules are matroids.
 internal fn propose(weights: [Int], first: Rule, second: Rule, required: [Int]) -> Filling
     fails NotAMatroid {
-  proved require can_be_met(weights.size, first, second, required)
+  spec is_promised =
+    are_matroids(weights, first, second) and can_be_met(weights.size, first, second, required)
+  proved require first.is_for(weights.size) and second.is_for(weights.size)
+  proved require is_set(required, weights.size)
   claim if succeeds {
     is_ascending(result.items) and is_ascending(result.bottleneck)
   }
 
-  claim if are_matroids(weights, first, second) {
+  claim if is_promised {
     succeeds
       and result.is_certified(weights, first, second, required)
       and result.has_least_bottleneck(weights, first, second, required)
@@ -44,7 +47,7 @@ internal fn propose(weights: [Int], first: Rule, second: Rule, required: [Int]) 
   outcome = search.run(lifted, i128.max_value(), first, second)
   held = bottleneck.find(outcome.candidates, is_required)
   (first_weights, second_weights) = split(weights, is_required, outcome.first_weights)
-  proof if are_matroids(weights, first, second) {
+  proof if is_promised {
     required_are_chosen(lifted, first, second, required, largest, outcome)
     split_stays_best(
       weights, is_required, largest, lifted, first, second, required, outcome, first_weights,

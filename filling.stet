@@ -31,15 +31,16 @@ pub data Filling {
 
 internal fn check(weights: [Int], first: Rule, second: Rule, required: [Int], filling: Filling)
     fails Flaw {
-  proved require can_be_met(weights.size, first, second, required)
+  spec is_promised =
+    are_matroids(weights, first, second) and can_be_met(weights.size, first, second, required)
+  proved require first.is_for(weights.size) and second.is_for(weights.size)
+  proved require is_set(required, weights.size)
   claim if succeeds { filling.is_well_formed(weights, first, second, required) }
-  claim if are_matroids(weights, first, second) {
+  claim if is_promised {
     succeeds == filling.is_certified(weights, first, second, required)
   }
 
-  claim if succeeds and are_matroids(weights, first, second) {
-    filling.is_unbeaten(weights, first, second, required)
-  } by {
+  claim if succeeds and is_promised { filling.is_unbeaten(weights, first, second, required) } by {
     filling.certified_is_unbeaten(weights, first, second, required)
   }
 
@@ -96,8 +97,10 @@ fn check_bottleneck(
   bottleneck: [Int],
   size: Size,
 ) fails Flaw {
-  proved require can_be_met(n, first, second, required) and is_set(required + bottleneck, n)
-  claim if first.is_matroid(n) and second.is_matroid(n) {
+  spec is_promised =
+    first.is_matroid(n) and second.is_matroid(n) and can_be_met(n, first, second, required)
+  proved require first.is_for(n) and second.is_for(n) and is_set(required + bottleneck, n)
+  claim if is_promised {
     succeeds == is_bottleneck(n, first, second, required, bottleneck, size)
   }
 
@@ -107,7 +110,7 @@ fn check_bottleneck(
   proof pigeonhole_in_range(bottleneck + others, item => item, 0, n)
   inside = fill_from(first, required, bottleneck, proof_only(n))
   outside = fill_from(second, required, others, proof_only(n))
-  proof if first.is_matroid(n) and second.is_matroid(n) {
+  proof if is_promised {
     full_sets_add_up(n, first, second, required, bottleneck, inside, outside, size)
   }
 
@@ -142,9 +145,9 @@ fn fill_from(rule: Rule, required: [Int], pool: [Int], n: ProofOnly<Size>) -> Li
 // ones until there are enough. Chosen items go first in a tie, so under a matroid the set is best
 // just if no other item gets in. That needs no totals, which could overflow.
 fn check_is_best(rule: Rule, side: Side, parts: [i128], required: [Int], items: [Int]) fails Flaw {
-  spec is_promised = rule.is_matroid(parts.size)
+  spec is_promised = rule.is_matroid(parts.size) and rule.permits(items, parts.size)
   proved require rule.is_for(parts.size) and is_set(required, parts.size)
-  proved require is_around(rule, parts.size, required, items)
+  proved require is_set(items, parts.size) and is_subset(required, items)
   claim if is_promised { succeeds == is_best_of_size(rule, parts, required, items) }
   claim Rule.ask.calls.size <= parts.size
 

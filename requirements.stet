@@ -22,6 +22,9 @@ pub fn check(n: Size, first: Rule, second: Rule, required: [Int])
   claim (fails WrongItemCount) == not (first.is_for(n) and second.is_for(n))
   claim Rule.ask.calls.size <= 2
 
+  // This follows from the first claim, but still serves a program whose rule calls `fullest`.
+  claim if succeeds { is_set(required, n) }
+
   first.check_item_count(:first, n)
   second.check_item_count(:second, n)
 

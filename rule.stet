@@ -251,8 +251,8 @@ pub spec fn Rule.can_grow(self, n: Int) -> Bool {
   }
 }
 
-// A `proved require` names this, so it mustn't depend on what a custom rule answers. Otherwise a
-// program whose rule calls `heaviest` couldn't rely on the package's claims.
+// Like all that a `proved require` names, this mustn't lead to what a custom rule answers, since
+// that rule may run a search.
 internal spec fn Rule.is_tally_of(self, tally: Tally?, chosen: [Int]) -> Bool {
   if @kind is :nested(quotas) {
     tally is some(counts) and quotas.is_tally_of(counts, chosen)

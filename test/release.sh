@@ -160,14 +160,13 @@ if ! stet prove --json | grep -q '"all_claims":\[\]'; then
   status=1
 fi
 
-# A program that has any claim of its own proves many of the package's again, for its own rules.
+# A program that has any claim at all proves the package's preconditions again, for its own rules.
 cat >> "$work/every_call.stet" <<'END'
 
-pub fn plan(weights: [Int], people: [Text], links: [(Int, Int)]) -> List<Int> {
-  proved require people.size == weights.size and links.size == weights.size
-  claim succeeds
+pub fn pay(shifts: u8) -> Int {
+  claim result >= 0
 
-  matroid.heaviest(weights, Rule.quotas(people, _ => 1), Rule.acyclic(links)).items
+  80 * Int(shifts)
 }
 END
 
