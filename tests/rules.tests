@@ -77,3 +77,16 @@ test "a custom rule can build on a ready-made one" {
   rule = Rule.custom(is_small_and_obeys(_, Rule.quotas(["a", "a", "b", "c"], _ => 1)))
   expect rule.allows([0, 2]) and not rule.allows([0, 1]) and not rule.allows([0, 2, 3])
 }
+
+test "a ready-made rule that's too long goes unnoticed inside a custom one" {
+  one_each = Rule.quotas(["Ann", "Ann", "Bo", "Cy"], _ => 1)
+  shifts = Rule.quotas(["early", "late", "early"], _ => 1)
+  best = matroid.heaviest([5, 4, 3], Rule.custom(is_small_and_obeys(_, one_each)), shifts)
+  expect best.items == [1, 2] and best.weight == 7
+}
+
+test "a set that's refused before its unknown item is reached still gets its answer" {
+  expect not Rule.quotas(["a", "a"], _ => 1).allows([0, 1, 2])
+  expect not Rule.nested_quotas([["a"], ["a"]], _ => 1).allows([0, 1, 2])
+  expect not Rule.acyclic([("a", "b"), ("b", "a")]).allows([0, 1, 2])
+}
