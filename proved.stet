@@ -1,5 +1,6 @@
 // This file is only here for its proofs, and the package's users can't import it.
 
+import ./bounds { check_is_known }
 import ./checker { weight_of }
 import ./cycles { has_cycle }
 import ./matroid { Filling, Quota, Rule, Solution }
@@ -49,7 +50,14 @@ pub fn check_fullest_always_ends(
   matroid.check_fullest(weights, first, second, required, answer)
 }
 
-// Nor can the ready-made rules claim that they're matroids, or what they permit, since a caller's
+// Whatever a rule is asked, it either answers or stops with a message that says why.
+pub fn allows_explains_a_stop(rule: Rule, items: [Int]) -> Bool {
+  claim never panics except [check_is_known]
+
+  rule.allows(items)
+}
+
+// The ready-made rules can't claim that they're matroids, or what they permit, since a caller's
 // custom rule may be what makes them.
 pub fn quotas_are_a_matroid(groups: [Text], quota: fn(Text) -> Quota) -> Rule {
   claim result.is_for(groups.size) and result.is_matroid(groups.size)
