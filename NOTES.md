@@ -2,6 +2,7 @@
 
 ## Open questions
 - Should `Rule.nested_quotas` take groups that cross, so that they share an item and neither is inside the other? The ticket sets no limit on groups, but they nest in all of its cases, and crossing ones usually aren't a matroid. Give Ann Monday early (2), Monday late (3) and Tuesday late (2), with one shift on Monday and one late shift: `heaviest` would return 3, and `check` would confirm it, though 4 is allowed. So that a ready-made rule never does that, making one fails with `CrossingGroups`. That also refuses a few that are matroids, such as where a third quota makes one of the two needless. A custom rule can still hold any of them.
+- Is it enough that a rule that's too short gives its two numbers only under `stet run`, in tests and in `--dev` builds? A release prints the message with `{item}` and `{item_count}` as written, because Stet leaves values out of its panics. Logging them would need a port, which a custom rule can't use, and a failure would change what `allows` returns for every caller.
 
 ## Rules that must always hold
 1. The set that I get obeys both of my rules, and has every item that I required, even if a rule isn't a matroid.
@@ -19,5 +20,4 @@
 - The same call always returns the same set. Which of several tied sets that is may change if the items or the rules are reordered, but not if the required items are.
 - `check` accepts a solution's items in any order, and any heaviest set, even one that `heaviest` wouldn't pick in a tie.
 - An empty list of required items is never refused. If a custom rule refuses even the empty set, the fault is that it isn't a matroid.
-- A negative quota is the caller's mistake and panics, and so may asking a ready-made rule's `allows` about an item that it wasn't made for. Asking it about a repeated item is a mistake too, and the item counts twice.
-- A ready-made rule inside a custom one doesn't get `WrongItemCount`. If it's for too few items the call may panic, and any extra items are ignored.
+- A ready-made rule's `allows` goes through the items in order, so if it refuses a set before it comes to an unknown item, it answers and doesn't stop. Asking it about a repeated item is the caller's mistake, and the item counts twice.

@@ -120,6 +120,8 @@ fn any_three() -> Rule { Rule.custom(is_at_most(_, 3)) }
 
 Your function may make ready-made rules and run searches. It's called for every test, so it's faster to make a rule once and pass it in.
 
+A ready-made rule inside yours doesn't get `WrongItemCount`. If it was made for too few items, it stops the program when it comes to one that it doesn't have, saying "a ready-made rule was asked about item {item}, but was made for {item_count} items". `stet run`, a test or a `--dev` build prints those two numbers above the message. Other builds, including a release, print just the words, since Stet leaves values out of their panics. **A rule that was made for too many items can't be noticed there,** and its extra items are ignored.
+
 **The rule has to be a matroid, and the package can't establish that for you.** It means three things:
 1. The empty set is allowed.
 2. An allowed set is still allowed if you take items out of it.
@@ -164,6 +166,7 @@ The ready-made rules:
 - So does `Rule.nested_quotas`, where an item is in each group that it lists. Making it fails exactly when two groups cross, as described above.
 - `Rule.acyclic` allows a set exactly when it has no cycle, which is a round trip along your links that crosses none twice.
 - All three are matroids.
+- Testing one with any list of numbers can only panic in the check for an item that it wasn't made for.
 
 If both rules are matroids, and fit the number of weights:
 - `heaviest` always returns a set, with a true certificate. No set that obeys both rules is heavier, and none that's as heavy has fewer items.
@@ -189,14 +192,14 @@ Where the proofs stop:
 - They only see the rule tests that go through the package's own `Rule.ask`. All do today, but nothing proves that.
 - They're made for groups and nodes that are Texts or Ints. The code is the same for other types.
 - They take Stet's libraries as given, such as its Map, Heap, sort and UnionFind, and don't cover running time or running out of memory.
-- They say nothing about calling `allows` yourself with a repeated or unknown item.
+- They don't promise an answer if you call `allows` yourself with a repeated or unknown item.
 
 A program that has no claims of its own proves none of these again. One that has any proves some of them for its own rules, which takes 15 to 45 seconds the first time.
 
 There's one limit. If your custom rule calls a search or a checker, your own claims can't rely on what those promise, such as that `heaviest` succeeds, since the promise would be defined in terms of itself. The release stops, saying "It has to prove that the recursion ends", or that a proof "can't use" one of the package's claims. Make that claim of yours a `tested claim`. Your other claims are still proved.
 
 ## What's only tested
-- Which `Flaw` a wrong answer gets, which item or rule a `BadRequirement` names, which groups a `CrossingGroups` names, and the words of each failure.
+- Which `Flaw` a wrong answer gets, which item or rule a `BadRequirement` names, which groups a `CrossingGroups` names, and the words of each failure. So are the item and the count that a rule gives when it's too short.
 - That the order of the required items doesn't change the answer.
 - Which rules that aren't matroids are caught out.
 - That the limits on rule tests hold for `heaviest`'s search and both checkers when every call of a rule is counted, and not just those through `Rule.ask`.

@@ -1,6 +1,7 @@
 // The rule that links between nodes form no cycle, which is known as a graphic matroid.
 
 import graph { UnionFind }
+import ./bounds { check_is_known }
 import ./cycles { Step, has_cycle, is_cycle }
 import ./sets { is_set, is_subset, same_items_same_sum }
 
@@ -57,6 +58,7 @@ pub fn Forest.allows(self, items: [Int]) -> Bool {
       joined.smallest_in_set(node) == @root(items[..at], node)
     }
 
+    check_is_known(item, @item_count())
     if not joined.union(@ends[item].0, @ends[item].1) { return false }
   }
 

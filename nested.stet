@@ -1,6 +1,7 @@
 // The rule that each item counts against the quotas of several groups, which lie inside one
 // another. It's known as a laminar matroid.
 
+import ./bounds { check_is_known }
 import ./nesting { cross }
 import ./quotas { Quota }
 import ./sets { is_set, is_subset }
@@ -161,6 +162,7 @@ pub fn NestedQuotas.allows(self, items: [Int]) -> Bool {
 
   var room = copy @quota_of
   for at, item in items {
+    check_is_known(item, @item_count())
     for done, group in @groups_of[item] {
       invariant every each, left in room {
         left == @quota_of[each] - @used(items[..at], each) - Int(@groups_of[item][..done].has(each))

@@ -1,5 +1,6 @@
 // The rule that each group of items has a quota, which is known as a partition matroid.
 
+import ./bounds { check_is_known }
 import ./sets { is_set, is_subset }
 
 part proofs/quotas
@@ -42,6 +43,7 @@ pub fn Quotas.allows(self, items: [Int]) -> Bool {
   for at, item in items {
     invariant every group in 0..used.size { used[group] == @used(items[..at], group) }
 
+    check_is_known(item, @item_count())
     group = @group_of[item]
     if used[group] == @quota_of[group] { return false }
     used[group] += 1

@@ -84,7 +84,8 @@ pub fn Rule.acyclic<Node: Key + Copy>(links: [(Node, Node)]) -> Rule {
 //   the larger, and still be allowed.
 pub fn Rule.custom(take allows: fn([Int]) -> Bool) -> Rule { Rule { kind: :custom(allows) } }
 
-// Says whether a set obeys the rule. Its items have to be ones that the rule was made for.
+// Says whether a set obeys the rule. A ready-made rule panics if it comes to an item that it wasn't
+// made for.
 pub fn Rule.allows(self, items: [Int]) -> Bool {
   claim if @kind is :quotas(quotas) { result == quotas.are_met_by(items) }
   claim if @kind is :nested(quotas) { result == quotas.are_met_by(items) }
