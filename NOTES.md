@@ -1,7 +1,6 @@
 # Notes
 
 ## Open questions
-- Should `Rule.nested_quotas` take groups that cross, so that they share an item and neither is inside the other? The ticket sets no limit on groups, but they nest in all of its cases, and crossing ones usually aren't a matroid. Give Ann Monday early (2), Monday late (3) and Tuesday late (2), with one shift on Monday and one late shift: `heaviest` would return 3, and `check` would confirm it, though 4 is allowed. So that a ready-made rule never does that, making one fails with `CrossingGroups`. That also refuses a few that are matroids, such as where a third quota makes one of the two needless. A custom rule can still hold any of them.
 - Is it enough that a rule that's too short gives its two numbers only under `stet run`, in tests and in `--dev` builds? A release prints the message with `{item}` and `{item_count}` as written, because Stet leaves values out of its panics. Logging them would need a port, which a custom rule can't use, and a failure would change what `allows` returns for every caller.
 
 ## Rules that must always hold

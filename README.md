@@ -34,6 +34,8 @@ Items are numbered from 0, by their position in `weights`. demo/main.stet is a l
 | `fullest(weights, first, second, required)` | Returns a `Filling`: the heaviest of the largest sets that have every required item. See below. |
 | `check_fullest(weights, first, second, required, answer)` | Confirms a filling, whoever made it, or fails with a `Flaw`. |
 
+A negative quota stops the program, so give 0 for someone who's already over their contract, as in `max(contract - worked, 0)`.
+
 Groups and nodes can be texts, numbers or anything else that can be a Map's key. The searches and checkers fail with `WrongItemCount` if a ready-made rule was made for more or fewer items than there are weights.
 
 A weight can be any Int, and the total is an i128. Of the sets that tie, `heaviest` gives you one with the fewest items, so an item that weighs 0 or less is never chosen. The heaviest set isn't always the largest.
@@ -57,9 +59,9 @@ fn main() {
 }
 ```
 
-An item can have any number of groups, in any order. One that's listed twice counts once, and an empty list counts against nothing. A quota of 0 keeps out all of its group's items.
+An item can have any number of groups, in any order. One that's listed twice counts once, and an empty list counts against nothing. A quota of 0 keeps out all of its group's items, and a negative one stops the program.
 
-**The groups have to nest:** if two share an item, one has to have all of the other's items, as Ann has all of Ann's Monday. "Ann Mon" and "Ann lates" would cross, if she could work early or late on Monday, and late on Tuesday. Such quotas usually aren't a matroid, so you could get a set that isn't the best, and a checker would confirm it. Making the rule fails with `CrossingGroups` instead, and `groups[item][first]` and `groups[item][second]` are two that cross. Move one of them to your other rule if it nests there, or use a custom rule and do without the promise of the best set.
+**The groups have to nest:** if two share an item, one has to have all of the other's items, as Ann has all of Ann's Monday. "Ann Mon" and "Ann lates" would cross, if she could work early or late on Monday, and late on Tuesday. Such quotas usually aren't a matroid, so you could get a set that isn't the best, and a checker would confirm it. Making the rule fails with `CrossingGroups` instead, even where the crossing happens to be harmless, and `groups[item][first]` and `groups[item][second]` are two that cross. Move one of them to your other rule if it nests there, or use a custom rule and do without the promise of the best set.
 
 Two things don't have to nest: the items that a quota of 0 keeps out, and a group whose quota has room for all the rest of its items. So you can close Wednesday for everyone with a quota of 0.
 
