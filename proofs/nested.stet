@@ -170,10 +170,7 @@ proof fn NestedQuotas.chosen_in_tightest_competes(
 
   if chosen.has(other) and has_group(@groups_of, tightest, other) {
     @allowed_items_are_usable(chosen)
-    prove @quota_of[tightest] > 0
-    prove is_usable(@groups_of, @quota_of, item)
     @turned_away_competes(chosen, item, tightest)
-    prove @competes(item, tightest)
   }
 }
 
