@@ -123,6 +123,23 @@ fn main() {
 }
 END
 
+# A program whose rules don't call the package can rely on what it promises.
+expect_release claims_success "[1, 2] weigh 7" <<'END'
+import my/matroid { Rule, Solution }
+
+fn plan(weights: [Int], people: [Text], shifts: [Text]) -> Solution {
+  proved require people.size == weights.size and shifts.size == weights.size
+  claim succeeds
+
+  matroid.heaviest(weights, Rule.quotas(people, _ => 1), Rule.quotas(shifts, _ => 1))
+}
+
+fn main() {
+  best = plan([5, 4, 3], ["Ann", "Ann", "Bo"], ["early", "late", "early"])
+  Console.print("{best.items} weigh {best.weight}")
+}
+END
+
 # The package's claims are about what a custom rule answers, so they can turn into a recursion when
 # that rule calls the package. Add each new public call here.
 cat > "$work/every_call.stet" <<'END'

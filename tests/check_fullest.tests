@@ -1,11 +1,11 @@
 import matroid { BadRequirement, Filling, Flaw, Rule, WrongItemCount }
 import ./models { bottleneck_sum, is_acyclic, is_within_quotas, sets_around, subsets, weight_of }
 
-// Ann can work early for 10 or late for 1, and Bo can work early for 2.
-fn check_rota(answer: Filling, required: [Int] = []) {
+// Ann can work early or late, and Bo can work early.
+fn check_rota(answer: Filling, required: [Int] = [], weights: [Int] = [10, 1, 2]) {
   staff = Rule.quotas(["Ann", "Ann", "Bo"], _ => 1)
   shifts = Rule.quotas(["early", "late", "early"], _ => 1)
-  matroid.check_fullest([10, 1, 2], staff, shifts, required, answer)
+  matroid.check_fullest(weights, staff, shifts, required, answer)
 }
 
 fn full_rota() -> Filling {
@@ -49,6 +49,18 @@ test "the items have to be a set, and the total and the parts have to add up" {
   expect check_rota(Filling { ..full, first_weights: [8, 8] }) fails Flaw.wrong_certificate_size
   expect check_rota(Filling { ..full, second_weights: [] }) fails Flaw.wrong_certificate_size
   expect check_rota(Filling { ..full, first_weights: [7, 8, 0] }) fails Flaw.wrong_split(0)
+}
+
+test "a set that the second rule refuses is named ahead of one that the first can beat" {
+  both_early = Filling {
+    items: [0, 2],
+    weight: 7,
+    bottleneck: [],
+    first_weights: [3, 4, 3],
+    second_weights: [1, 0, 0],
+  }
+
+  expect check_rota(both_early, weights: [4, 4, 3]) fails Flaw.not_allowed(:second)
 }
 
 test "parts as large as an i128 are judged exactly" {

@@ -1,11 +1,11 @@
 import matroid { Flaw, Rule, Solution, WrongItemCount }
 import ./models { best_weight, is_acyclic, is_within_quotas, subsets, weight_of }
 
-// Ann can work early for 5 or late for 4, and Bo can work early for 3.
-fn check_rota(solution: Solution) {
+// Ann can work early or late, and Bo can work early.
+fn check_rota(solution: Solution, weights: [Int] = [5, 4, 3]) {
   staff = Rule.quotas(["Ann", "Ann", "Bo"], _ => 1)
   shifts = Rule.quotas(["early", "late", "early"], _ => 1)
-  matroid.check([5, 4, 3], staff, shifts, solution)
+  matroid.check(weights, staff, shifts, solution)
 }
 
 fn best_rota() -> Solution {
@@ -15,6 +15,17 @@ fn best_rota() -> Solution {
 test "a certificate that was worked out by hand is confirmed" {
   check_rota(best_rota())
   check_rota(Solution { ..best_rota(), items: [2, 1] })
+}
+
+test "a tied set is confirmed, though the search would pick a smaller one" {
+  larger = Solution {
+    items: [2, 1],
+    weight: 7,
+    first_weights: [4, 4, 0],
+    second_weights: [3, 0, 3],
+  }
+
+  check_rota(larger, weights: [7, 4, 3])
 }
 
 test "the items have to be a set, with the right total" {
@@ -46,6 +57,28 @@ test "the set has to be allowed and best under each rule" {
 
   lopsided = Solution { ..best, first_weights: [0, 0, 0], second_weights: [5, 4, 3] }
   expect check_rota(lopsided) fails Flaw.not_best(:second)
+}
+
+test "a set that the first rule can beat is refused before the second rule is asked" {
+  both_early = Solution {
+    items: [0, 2],
+    weight: 7,
+    first_weights: [3, 4, 3],
+    second_weights: [1, 0, 0],
+  }
+
+  expect check_rota(both_early, weights: [4, 4, 3]) fails Flaw.not_best(:first)
+}
+
+test "a solution's flaws say what's wrong" {
+  expect "{Flaw.unknown_item(3)}" == "there is no item 3"
+  expect "{Flaw.repeated_item(1)}" == "item 1 is chosen twice"
+  expect "{Flaw.wrong_total}" == "the total isn't the sum of the chosen items' weights"
+  expect "{Flaw.wrong_certificate_size}" == "the certificate doesn't have two parts for each item"
+  expect "{Flaw.wrong_split(0)}" == "the two parts of item 0 don't add up to its weight"
+  expect "{Flaw.not_allowed(:first)}" == "the first rule doesn't allow the chosen set"
+  expect "{Flaw.not_best(:second)}"
+    == "the second rule allows a set that's heavier by its part of the weights"
 }
 
 test "a rule for another number of items is refused" {

@@ -1,4 +1,4 @@
-import matroid { Flaw, NotAMatroid, Rule, WrongItemCount }
+import matroid { NotAMatroid, Rule, WrongItemCount }
 
 fn one_each(groups: [Int]) -> Rule { Rule.quotas(groups, _ => 1) }
 
@@ -68,7 +68,6 @@ test "failures say what's wrong" {
   miscount = WrongItemCount { side: :second, item_count: 1, weight_count: 2 }
   expect "{miscount}" == "the second rule describes 1 item, but the weights describe 2"
   expect "{NotAMatroid {}}" == "a custom rule isn't a matroid"
-  expect "{Flaw.not_allowed(:first)}" == "the first rule doesn't allow the chosen set"
 }
 
 // Several paths gain the same here, and applying a longer one would close a cycle.

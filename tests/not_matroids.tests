@@ -34,3 +34,11 @@ test "a cycle of swaps that gains weight is reported at once" {
 test "a path that gains more than the last one did is reported" {
   expect matroid.heaviest([1, 4, 4, 1], refusing([[1, 3]]), refusing([[1, 2]])) fails NotAMatroid {}
 }
+
+// Item 1 conflicts with the other two, which weigh 4 together. README.md warns of this.
+test "a rule that isn't caught out can get a set that isn't the heaviest, which check confirms" {
+  (first, second) = (refusing([[0, 1], [1, 2], [0, 1, 2]]), refusing([]))
+  solution = matroid.heaviest([2, 3, 2], first, second)
+  expect solution.items == [1] and solution.weight == 3
+  matroid.check([2, 3, 2], first, second, solution)
+}

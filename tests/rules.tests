@@ -90,3 +90,28 @@ test "a set that's refused before its unknown item is reached still gets its ans
   expect not Rule.nested_quotas([["a"], ["a"]], _ => 1).allows([0, 1, 2])
   expect not Rule.acyclic([("a", "b"), ("b", "a")]).allows([0, 1, 2])
 }
+
+test "an item that's listed twice counts twice" {
+  expect not Rule.quotas(["a"], _ => 1).allows([0, 0])
+  expect not Rule.nested_quotas([["a"]], _ => 1).allows([0, 0])
+  expect not Rule.acyclic([("a", "b")]).allows([0, 0])
+  expect Rule.quotas(["a"], _ => 2).allows([0, 0])
+}
+
+test "each group's quota is asked for once" {
+  var asked = List<Text>()
+  _ = Rule.quotas(["Ann", "Ann", "Bo"], group => {
+    asked.push(group)
+    1
+  })
+
+  expect asked == ["Ann", "Bo"]
+
+  asked.clear()
+  _ = Rule.nested_quotas([["Ann", "Ann"], ["Ann", "Mon"], []], group => {
+    asked.push(group)
+    1
+  })
+
+  expect asked == ["Ann", "Mon"]
+}
