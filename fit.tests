@@ -1,4 +1,4 @@
-fn obeys(items: [Int], rule: Rule) -> Bool { rule.allows(items) }
+import ./tests/problems { obeys }
 
 // Chooses each item that fits, in turn. Each of the rest has to be blocked by just the items that
 // it could replace, whether the rule is asked directly or only tested.

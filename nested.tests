@@ -1,5 +1,6 @@
 import ./rule { Rule }
 import ./search { propose }
+import ./tests/problems { on_time }
 
 // Counting a set takes as long as all of its items' lists of groups, which may be hundreds long. A
 // search has at most n + 1 rounds, and can afford that once a round for each rule.
@@ -14,12 +15,8 @@ type Day = Int where 0 <= it <= 6
 
 data Job { weight: u8, first_due: Day, second_due: Day }
 
-fn on_time(due: [Int]) -> Rule {
-  Rule.nested_quotas(due.map(day => List.filled_by(7 - day, k => day + k)), day => day)
-}
-
 test "a search counts the chosen set once a round, however many items it tries" (jobs: List<Job>) {
-  first = on_time(jobs.map(job => Int(job.first_due)))
-  second = on_time(jobs.map(job => Int(job.second_due)))
+  first = on_time(jobs.map(job => Int(job.first_due)), last_day: 6)
+  second = on_time(jobs.map(job => Int(job.second_due)), last_day: 6)
   search_with_few_counts(jobs.map(job => Int(job.weight)), first, second)
 }

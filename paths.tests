@@ -1,29 +1,16 @@
-import ./rule { Rule }
 import ./search { propose }
+import ./tests/problems { Road }
 
 const link_count = 120
 
-// Each site along a road can be linked to the next or to a hub, and each crew can lay one of two
-// links. So cycles are long, and the best paths run against the order of the items.
 fn plan_road(has_ties: Bool, is_swapped: Bool) -> i128 {
   // A round has at most n²/2 edges, since each joins a chosen item to a candidate under one of two
   // rules. The sets here have about half of the items, which makes under n³/4 in all.
   tested claim Paths.improve.calls.size <= link_count.power(3) / 4
 
-  items = List.filled_by(link_count, item => item)
-  weights = items.map(item => if has_ties { 1 } else { 1_000_000 - item })
-  links = items.map(item => {
-    site = item / 2
-    if item % 2 == 0 {
-      (site, site + 1)
-    } else if has_ties {
-      (site, link_count)
-    } else {
-      (0, site + 1)
-    }
-  })
-
-  var rules = [Rule.quotas(items.map(item => (item + 1) / 2), _ => 1), Rule.acyclic(links)]
+  weights = List.filled_by(link_count, item => if has_ties { 1 } else { 1_000_000 - item })
+  road = Road.new(link_count, starts_at_hub: not has_ties)
+  var rules = [road.crews, road.no_loops]
   if is_swapped { rules.reverse() }
   propose(weights, rules[0], rules[1]).weight
 }

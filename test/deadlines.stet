@@ -2,6 +2,7 @@
 // long that took. With making the rules, it has to be within three times what plain quotas take.
 
 import matroid { Rule }
+import ../tests/problems { on_time }
 
 const job_count = 900
 
@@ -16,12 +17,9 @@ fn deadlines(side: Int, spread: Int) -> List<Int> {
   List.filled_by(job_count, job => if job % 3 == side { job_count } else { 300 - job % spread })
 }
 
-// At most d jobs can be due by day d.
-fn on_time(due: [Int]) -> Rule {
-  Rule.nested_quotas(due.map(day => List.filled_by(job_count - day + 1, k => day + k)), day => day)
-}
+fn nested(side: Int, spread: Int) -> Rule { on_time(deadlines(side, spread), last_day: job_count) }
 
-// With a spread of 1, this allows the same sets as `on_time`.
+// With a spread of 1, this allows the same sets as `nested`.
 fn plain(side: Int) -> Rule { Rule.quotas(deadlines(side, spread: 1), _ => 300) }
 
 fn solve(search: Search, first: Rule, second: Rule) -> Answer {
@@ -45,7 +43,7 @@ fn compare(search: Search, spread: Int, expected: Answer) {
     start = Clock.monotonic()
     _ = solve(search, plain(1), plain(2))
     middle = Clock.monotonic()
-    answer = solve(search, on_time(deadlines(1, spread)), on_time(deadlines(2, spread)))
+    answer = solve(search, nested(1, spread), nested(2, spread))
     (plain_time, nested_time) = (middle - start, Clock.monotonic() - middle)
 
     Console.print("{name}: {nested_time.ms()} ms, and {plain_time.ms()} ms with plain quotas")

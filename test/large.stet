@@ -5,6 +5,7 @@
 
 import matroid { Rule }
 import random
+import ../tests/problems { Road, obeys }
 
 data Problem { name: Text, weights: List<Int>, first: Rule, second: Rule }
 
@@ -16,9 +17,10 @@ fn random_links(edit rng: random.Rng, item_count: Size, node_count: Size) -> Rul
   Rule.acyclic(List.filled_by(item_count, _ => (rng.below(node_count), rng.below(node_count))))
 }
 
-fn problems(n: Size) -> List<Problem> {
+fn large_problems(n: Size) -> List<Problem> {
   var rng = random.new(1)
   weights = List.filled_by(n, _ => 1_000_000 + rng.below(1_000_000))
+  road = Road.new(n)
   [
     Problem {
       name: "rota",
@@ -38,15 +40,7 @@ fn problems(n: Size) -> List<Problem> {
       first: random_links(edit rng, n, n / 2),
       second: random_links(edit rng, n, n / 2),
     },
-    // Each site along a road can be linked to the next or to a hub, so cycles and paths are long.
-    Problem {
-      name: "road",
-      weights: List.filled(n, 1),
-      first: Rule.quotas(List.filled_by(n, item => (item + 1) / 2), _ => 1),
-      second: Rule.acyclic(
-        List.filled_by(n, item => (item / 2, if item % 2 == 0 { item / 2 + 1 } else { n }))
-      ),
-    },
+    Problem { name: "road", weights: List.filled(n, 1), first: road.crews, second: road.no_loops },
     // Each item of one kind outweighs all of the other, but takes up both of the places that two of
     // those could use. So the last rounds all swap items out of groups that are large and full.
     Problem {
@@ -57,8 +51,6 @@ fn problems(n: Size) -> List<Problem> {
     },
   ]
 }
-
-fn obeys(items: [Int], rule: Rule) -> Bool { rule.allows(items) }
 
 fn timed_weight(label: Str, weights: [Int], first: Rule, second: Rule) -> i128 {
   start = Clock.monotonic()
@@ -90,7 +82,7 @@ fn main() {
     item_count = arg.to_int() else panic("expected a number of items")
   }
 
-  for Problem { name, weights, first, second } in problems(item_count) {
+  for Problem { name, weights, first, second } in large_problems(item_count) {
     ready_made = timed_weight(name, weights, first, second)
     first_custom = Rule.custom(obeys(_, first))
     second_custom = Rule.custom(obeys(_, second))

@@ -2,6 +2,7 @@
 
 import matroid { BadRequirement, NotAMatroid, Rule, Solution }
 import random
+import ./helpers { random_rule }
 import ./models {
   best_weight, bottleneck_sum, is_acyclic, is_linearly_independent, is_within_all_quotas,
   is_within_quotas, meets_deadlines, sets_around, subsets, weight_of,
@@ -93,48 +94,21 @@ test "close weights get the best set and a true certificate" {
   }
 }
 
-// Any rule at all on up to six items. Each set has a bit in `answers`.
-fn is_listed(set: [Int], answers: u64) -> Bool {
-  expect set.all(item => set.count(other => other == item) == 1)
-  (answers >> set.sum(item => 1 << item)) & 1 == 1
-}
-
-fn random_answers(edit rng: random.Rng) -> u64 {
-  var answers: u64 = 0
-  refusal_odds = 2 + rng.below(6)
-  for bit in 0..64 {
-    if rng.below(refusal_odds) > 0 { answers |= u64(1) << bit }
-  }
-
-  answers
-}
-
 test "rules that aren't matroids are obeyed or reported" {
   var rng = random.new(2), reported = 0
   for _ in 0..5000 {
     weights = numbers(edit rng, 6, 9)
-    first = random_answers(edit rng)
-    second = random_answers(edit rng)
-    solution = matroid.heaviest(
-      weights,
-      Rule.custom(is_listed(_, first)),
-      Rule.custom(is_listed(_, second)),
-    ) catch NotAMatroid(_) {
+    first = random_rule(edit rng)
+    second = random_rule(edit rng)
+    solution = matroid.heaviest(weights, first, second) catch NotAMatroid(_) {
       reported += 1
       continue
     }
 
-    expect_allowed(weights, solution, set => is_listed(set, first) and is_listed(set, second))
+    expect_allowed(weights, solution, set => first.allows(set) and second.allows(set))
   }
 
   expect 0 < reported < 5000
-}
-
-fn is_never_allowed(_set: [Int]) -> Bool { false }
-
-test "a rule that refuses even the empty set is reported" {
-  anything = Rule.quotas([0], _ => 1)
-  expect matroid.heaviest([1], anything, Rule.custom(is_never_allowed)) fails NotAMatroid {}
 }
 
 // The search may then choose a set that breaks the ready-made rule, and go on to ask it for
@@ -144,11 +118,11 @@ test "a matroid is obeyed even beside a rule that isn't one" (drawn: [u8; 6], se
   weights = drawn.map(Int)
   for _ in 0..20 {
     shape = random_shape(edit rng, weights.size)
-    answers = random_answers(edit rng)
-    var rules = [shape.rule(), Rule.custom(is_listed(_, answers))]
+    other = random_rule(edit rng)
+    var rules = [shape.rule(), other]
     rng.shuffle(edit rules)
     solution = matroid.heaviest(weights, rules[0], rules[1]) catch NotAMatroid(_) { continue }
-    expect_allowed(weights, solution, set => shape.allows(set) and is_listed(set, answers))
+    expect_allowed(weights, solution, set => shape.allows(set) and other.allows(set))
   }
 }
 
@@ -256,13 +230,9 @@ test "rules that aren't matroids are obeyed with the required items, or reported
   for _ in 0..5000 {
     weights = numbers(edit rng, 6, 9).map(weight => weight - 4)
     required = List.filled_by(6, item => item).filter(_ => rng.below(5) == 0)
-    other = if rng.below(2) == 0 {
-      random_shape(edit rng, 6).rule()
-    } else {
-      Rule.custom(is_listed(_, random_answers(edit rng)))
-    }
+    other = if rng.below(2) == 0 { random_shape(edit rng, 6).rule() } else { random_rule(edit rng) }
 
-    var rules = [Rule.custom(is_listed(_, random_answers(edit rng))), other]
+    var rules = [random_rule(edit rng), other]
     rng.shuffle(edit rules)
     answer = matroid.fullest(weights, rules[0], rules[1], required) catch failure {
       if required.is_empty() or rules.all(rule => rule.allows(required)) {

@@ -1,24 +1,11 @@
-import matroid { BadRequirement, NotAMatroid, Rule, WrongItemCount }
-
-fn one_each(groups: [Text]) -> Rule { Rule.quotas(groups, _ => 1) }
-
-// The items, their total and the bottleneck, once the checker has confirmed them.
-fn fill(
-  weights: [Int],
-  first: Rule,
-  second: Rule,
-  required: [Int] = [],
-) -> (List<Int>, i128, List<Int>) {
-  answer = matroid.fullest(weights, first, second, required)
-  matroid.check_fullest(weights, first, second, required, answer)
-  (answer.items, answer.weight, answer.bottleneck)
-}
+import matroid { BadRequirement, Rule, WrongItemCount }
+import ./helpers { confirmed_fullest, one_each }
 
 test "two light shifts beat a heavy one, unless it's required" {
   staff = one_each(["Ann", "Ann", "Bo"])
   shifts = one_each(["early", "late", "early"])
-  expect fill([10, 1, 2], staff, shifts) == ([1, 2], 3, [])
-  expect fill([10, 1, 2], staff, shifts, required: [0]) == ([0], 10, [1])
+  expect confirmed_fullest([10, 1, 2], staff, shifts) == ([1, 2], 3, [])
+  expect confirmed_fullest([10, 1, 2], staff, shifts, required: [0]) == ([0], 10, [1])
 
   heaviest = matroid.heaviest([10, 1, 2], staff, shifts)
   expect heaviest.items == [0] and heaviest.weight == 10
@@ -28,7 +15,7 @@ fn connect(zenith_stock: Size, required: [Int] = []) -> (List<Int>, i128, List<I
   suppliers = ["Acme", "Acme", "Zenith", "Zenith", "Zenith"]
   in_stock = Rule.quotas(suppliers, name => if name == "Acme" { 1 } else { zenith_stock })
   no_loops = Rule.acyclic([("A", "B"), ("B", "C"), ("A", "B"), ("A", "C"), ("C", "D")])
-  fill([-1, -2, -4, -9, -3], in_stock, no_loops, required)
+  confirmed_fullest([-1, -2, -4, -9, -3], in_stock, no_loops, required)
 }
 
 test "every site is connected at the least cost, around the cables that are laid" {
@@ -44,8 +31,8 @@ test "the bottleneck has the cables that are short of stock" {
 test "the bottleneck is what the first rule holds back" {
   staff = one_each(["Ann", "Ann", "Bo", "Cy", "Di"])
   days = one_each(["Monday", "Tuesday", "Wednesday", "Wednesday", "Thursday"])
-  expect fill([3, 5, 2, 4, 0], staff, days) == ([1, 3, 4], 9, [0, 1])
-  expect fill([3, 5, 2, 4, 0], days, staff) == ([1, 3, 4], 9, [2, 3])
+  expect confirmed_fullest([3, 5, 2, 4, 0], staff, days) == ([1, 3, 4], 9, [0, 1])
+  expect confirmed_fullest([3, 5, 2, 4, 0], days, staff) == ([1, 3, 4], 9, [2, 3])
 }
 
 test "required items that can't be had are refused" {
@@ -57,7 +44,7 @@ test "required items that can't be had are refused" {
 }
 
 test "a rule for another number of items is refused first" {
-  expect matroid.fullest([1], one_each(["a"]), one_each([]), [7]) fails WrongItemCount {
+  expect matroid.fullest([1], one_each(["a"]), one_each(List<Text>()), [7]) fails WrongItemCount {
     side: :second,
     item_count: 0,
     weight_count: 1,
@@ -68,25 +55,17 @@ test "three of the smallest weights beat two of the largest" {
   (least, most) = (Int.min_value(), Int.max_value())
   first = one_each(["a", "a", "b", "b", "c"])
   second = one_each(["x", "y", "y", "z", "z"])
-  expect fill([least, most, least, most, least], first, second)
+  expect confirmed_fullest([least, most, least, most, least], first, second)
     == ([0, 2, 4], -27_670_116_110_564_327_424, [])
 }
 
 test "the set is empty if there are no items, or none is allowed" {
-  expect fill([], one_each([]), one_each([])) == ([], 0, [])
-  expect fill([7], Rule.quotas(["a"], _ => 0), one_each(["a"])) == ([], 0, [0])
+  expect confirmed_fullest([], one_each(List<Text>()), one_each(List<Text>())) == ([], 0, [])
+  expect confirmed_fullest([7], Rule.quotas(["a"], _ => 0), one_each(["a"])) == ([], 0, [0])
 }
 
 test "a required item is kept, though it's the lightest and keeps out two of the heaviest" {
   weights = [Int.min_value(), Int.max_value(), Int.max_value()]
-  expect fill(weights, one_each(["a", "a", "b"]), one_each(["x", "y", "x"]), required: [0])
-    == ([0], Int.min_value(), [1])
-}
-
-fn is_never_allowed(_set: [Int]) -> Bool { false }
-
-test "a rule that refuses the empty set is to blame when nothing is required" {
-  nothing = Rule.custom(is_never_allowed)
-  expect fill([1], one_each(["a"]), nothing) fails NotAMatroid {}
-  expect fill([1], one_each(["a"]), nothing, [0]) fails BadRequirement.not_allowed(:second)
+  (first, second) = (one_each(["a", "a", "b"]), one_each(["x", "y", "x"]))
+  expect confirmed_fullest(weights, first, second, required: [0]) == ([0], Int.min_value(), [1])
 }

@@ -1,6 +1,5 @@
 import matroid { NotAMatroid, Rule, WrongItemCount }
-
-fn one_each(groups: [Int]) -> Rule { Rule.quotas(groups, _ => 1) }
+import ./helpers { one_each }
 
 test "the heaviest item is dropped when two others weigh more" {
   solution = matroid.heaviest([5, 4, 3], one_each([0, 0, 1]), one_each([0, 1, 0]))
@@ -21,7 +20,7 @@ test "items that add no weight are left out" {
 }
 
 test "with no items, the set is empty" {
-  solution = matroid.heaviest([], one_each([]), one_each([]))
+  solution = matroid.heaviest([], one_each(List<Int>()), one_each(List<Int>()))
   expect solution.items.is_empty() and solution.weight == 0
 }
 

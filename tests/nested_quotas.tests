@@ -1,17 +1,5 @@
 import matroid { BadRequirement, CrossingGroups, Rule, WrongItemCount }
-
-// Each of these gives the items and their total, once the checker has confirmed them.
-fn heaviest(weights: [Int], first: Rule, second: Rule) -> (List<Int>, i128) {
-  solution = matroid.heaviest(weights, first, second)
-  matroid.check(weights, first, second, solution)
-  (solution.items, solution.weight)
-}
-
-fn fullest(weights: [Int], first: Rule, second: Rule) -> (List<Int>, i128) {
-  answer = matroid.fullest(weights, first, second, [])
-  matroid.check_fullest(weights, first, second, [], answer)
-  (answer.items, answer.weight)
-}
+import ./helpers { confirmed_fullest, confirmed_heaviest }
 
 fn anything(item_count: Size) -> Rule { Rule.quotas(List.filled(item_count, 0), _ => item_count) }
 
@@ -41,8 +29,8 @@ fn shifts() -> Rule {
 
 test "a rota keeps to each person's contract and to one shift a day" {
   (first, second) = each((contracts(), shifts()), (shifts(), contracts()))
-  expect heaviest(rota_weights, first, second) == ([0, 2, 4, 5], 21)
-  expect fullest(rota_weights, first, second) == ([0, 2, 4, 5], 21)
+  expect confirmed_heaviest(rota_weights, first, second) == ([0, 2, 4, 5], 21)
+  expect confirmed_fullest(rota_weights, first, second) == ([0, 2, 4, 5], 21, [])
 }
 
 test "a set is refused if it exceeds either the day's quota or the contract's" {
@@ -51,20 +39,18 @@ test "a set is refused if it exceeds either the day's quota or the contract's" {
 }
 
 test "required shifts count against the contract" {
-  answer = matroid.fullest(rota_weights, contracts(), shifts(), [3])
-  matroid.check_fullest(rota_weights, contracts(), shifts(), [3], answer)
-  expect answer.items == [0, 3, 4] and answer.weight == 18 and answer.bottleneck == [0, 2]
+  expect confirmed_fullest(rota_weights, contracts(), shifts(), [3]) == ([0, 3, 4], 18, [0, 2])
   expect matroid.fullest(rota_weights, contracts(), shifts(), [
     0, 2, 3,
   ]) fails BadRequirement.not_allowed(:first)
 }
 
 test "a quota of 0 keeps out all of its group's items" {
-  expect heaviest(rota_weights, contracts(anns_quota: 0), shifts()) == ([4, 5], 5)
-  expect fullest(rota_weights, contracts(anns_quota: 0), shifts()) == ([4, 5], 5)
+  expect confirmed_heaviest(rota_weights, contracts(anns_quota: 0), shifts()) == ([4, 5], 5)
+  expect confirmed_fullest(rota_weights, contracts(anns_quota: 0), shifts()) == ([4, 5], 5, [0, 2])
 }
 
-fn connect(most_bought: Size) -> (List<Int>, i128) {
+fn connect(most_bought: Size) -> (List<Int>, i128, List<Int>) {
   in_stock = Rule.nested_quotas(
     [
       ["Acme fibre", "Acme", "bought"],
@@ -82,18 +68,18 @@ fn connect(most_bought: Size) -> (List<Int>, i128) {
   )
 
   no_loops = Rule.acyclic([("A", "B"), ("B", "C"), ("C", "D"), ("B", "C"), ("D", "E"), ("D", "E")])
-  fullest([-1, -2, -3, -5, -8, -20], in_stock, no_loops)
+  confirmed_fullest([-1, -2, -3, -5, -8, -20], in_stock, no_loops)
 }
 
 test "an item has any number of groups, in any order" {
-  expect connect(most_bought: 4) == ([0, 2, 3, 4], -17)
-  expect connect(most_bought: 3) == ([0, 2, 3, 5], -29)
+  expect connect(most_bought: 4) == ([0, 2, 3, 4], -17, [])
+  expect connect(most_bought: 3) == ([0, 2, 3, 5], -29, [])
 }
 
 fn two_of_a() -> Rule { Rule.nested_quotas([["a", "a"], ["a"], ["a"], []], _ => 2) }
 
 test "a group that's listed twice counts once, and an empty list counts against nothing" {
-  expect heaviest([5, 4, 3, 1], two_of_a(), anything(4)) == ([0, 1, 3], 10)
+  expect confirmed_heaviest([5, 4, 3, 1], two_of_a(), anything(4)) == ([0, 1, 3], 10)
 }
 
 test "a rule for another number of items is refused" {
@@ -127,8 +113,8 @@ test "a rule for another number of items is refused" {
 
 test "no items give the empty set" {
   rule = Rule.nested_quotas(List<List<Text>>(), _ => 1)
-  expect heaviest([], rule, rule) == ([], 0)
-  expect fullest([], rule, rule) == ([], 0)
+  expect confirmed_heaviest([], rule, rule) == ([], 0)
+  expect confirmed_fullest([], rule, rule) == ([], 0, [])
 }
 
 // Ann can work early or late on Monday, and late on Tuesday.
@@ -151,9 +137,10 @@ test "groups that cross are refused, and named by their places in an item's list
 }
 
 test "a group may cross others if its quota is 0, or has room for every item that can be chosen" {
-  expect heaviest([2, 3, 2], days_and_lates(most_lates: 0), anything(3)) == ([0], 2)
-  expect heaviest([2, 3, 2], days_and_lates(most_lates: 2), anything(3)) == ([1, 2], 5)
-  expect heaviest([2, 3, 2], days_and_lates(1, most_on_tuesday: 0), anything(3)) == ([1], 3)
+  expect confirmed_heaviest([2, 3, 2], days_and_lates(most_lates: 0), anything(3)) == ([0], 2)
+  expect confirmed_heaviest([2, 3, 2], days_and_lates(most_lates: 2), anything(3)) == ([1, 2], 5)
+  expect confirmed_heaviest([2, 3, 2], days_and_lates(1, most_on_tuesday: 0), anything(3))
+    == ([1], 3)
 }
 
 type Limit = contract(Text) | day(Text, Int)

@@ -1,6 +1,7 @@
 // Rules that aren't matroids, each of which reaches one of the search's refusals.
 
-import matroid { NotAMatroid, Rule }
+import matroid { BadRequirement, NotAMatroid, Rule }
+import ./helpers { one_each }
 
 fn is_unlisted(items: [Int], refused: [List<Int>]) -> Bool { not refused.has(items.sorted()) }
 
@@ -41,4 +42,13 @@ test "a rule that isn't caught out can get a set that isn't the heaviest, which 
   solution = matroid.heaviest([2, 3, 2], first, second)
   expect solution.items == [1] and solution.weight == 3
   matroid.check([2, 3, 2], first, second, solution)
+}
+
+fn is_never_allowed(_set: [Int]) -> Bool { false }
+
+test "a rule that refuses even the empty set is to blame, unless items are required" {
+  (first, nothing) = (one_each([0]), Rule.custom(is_never_allowed))
+  expect matroid.heaviest([1], first, nothing) fails NotAMatroid {}
+  expect matroid.fullest([1], first, nothing, []) fails NotAMatroid {}
+  expect matroid.fullest([1], first, nothing, [0]) fails BadRequirement.not_allowed(:second)
 }
