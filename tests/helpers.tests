@@ -1,7 +1,8 @@
 // Helpers that several files of tests use.
 
-import matroid { Rule }
+import matroid { Rule, Solution }
 import random
+import ./models { subsets, weight_of }
 
 pub fn one_each<Group: Key + Copy>(groups: [Group]) -> Rule { Rule.quotas(groups, _ => 1) }
 
@@ -22,6 +23,13 @@ pub fn confirmed_fullest(
   answer = matroid.fullest(weights, first, second, required)
   matroid.check_fullest(weights, first, second, required, answer)
   (answer.items, answer.weight, answer.bottleneck)
+}
+
+// The items are an allowed set, in ascending order, and the total is right.
+pub fn expect_allowed(weights: [Int], solution: Solution, allows: fn([Int]) -> Bool) {
+  expect subsets(weights.size).has(solution.items)
+  expect allows(solution.items)
+  expect solution.weight == weight_of(weights, solution.items)
 }
 
 // Any rule at all on up to six items, so it's seldom a matroid. Each set has a bit, which is 1 if
