@@ -1,5 +1,5 @@
-// Solves large rotas with nested quotas, and with the custom rule that they replace, and prints how
-// long each took. The two have to give the same answers.
+// Solves large rotas with nested quotas, and with a custom rule that allows the same sets, and
+// prints how long each took. The two have to give the same answers.
 //
 // An argument sets the number of items.
 

@@ -11,11 +11,16 @@ test "two light shifts beat a heavy one, unless it's required" {
   expect heaviest.items == [0] and heaviest.weight == 10
 }
 
-fn connect(zenith_stock: Size, required: [Int] = []) -> (List<Int>, i128, List<Int>) {
+// Acme can supply one of cables 0 and 1, and cables 0 and 2 join the same sites.
+fn connect(
+  zenith_stock: Size,
+  required: [Int] = [],
+  weights: [Int] = [-1, -2, -4, -9, -3],
+) -> (List<Int>, i128, List<Int>) {
   suppliers = ["Acme", "Acme", "Zenith", "Zenith", "Zenith"]
   in_stock = Rule.quotas(suppliers, name => if name == "Acme" { 1 } else { zenith_stock })
   no_loops = Rule.acyclic([("A", "B"), ("B", "C"), ("A", "B"), ("A", "C"), ("C", "D")])
-  confirmed_fullest([-1, -2, -4, -9, -3], in_stock, no_loops, required)
+  confirmed_fullest(weights, in_stock, no_loops, required)
 }
 
 test "every site is connected at the least cost, around the cables that are laid" {
@@ -35,15 +40,30 @@ test "the bottleneck is what the first rule holds back" {
   expect confirmed_fullest([3, 5, 2, 4, 0], days, staff) == ([1, 3, 4], 9, [2, 3])
 }
 
-test "required items that can't be had are refused" {
+test "items that both rules allow can be required, in any order" {
+  expect connect(3, required: [4, 0, 3]) == ([0, 3, 4], -13, [])
+}
+
+test "the first rule that the required items break is named" {
   expect connect(3, required: [0, 1]) fails BadRequirement.not_allowed(:first)
   expect connect(3, required: [0, 2]) fails BadRequirement.not_allowed(:second)
   expect connect(3, required: [0, 1, 2]) fails BadRequirement.not_allowed(:first)
-  expect connect(3, required: [0, 1, 5]) fails BadRequirement.unknown_item(5)
-  expect connect(3, required: [4, 4, -1]) fails BadRequirement.repeated_item(4)
 }
 
-test "a rule for another number of items is refused first" {
+test "the first unknown or repeated entry is named, ahead of a broken rule" {
+  expect connect(3, required: [0, 1, 5]) fails BadRequirement.unknown_item(5)
+  expect connect(3, required: [4, 4, -1]) fails BadRequirement.repeated_item(4)
+  expect connect(3, required: [4, -1, 4]) fails BadRequirement.unknown_item(-1)
+}
+
+test "a refusal of required items says what's wrong" {
+  expect "{BadRequirement.unknown_item(5)}" == "there is no item 5 to require"
+  expect "{BadRequirement.repeated_item(4)}" == "item 4 is required twice"
+  expect "{BadRequirement.not_allowed(:first)}" == "the first rule doesn't allow the required items"
+}
+
+test "a rule for another number of items is refused before anything else" {
+  expect connect(3, [9, 9], weights: [1, 2, 3, 4]) fails WrongItemCount { side: :first, .. }
   expect matroid.fullest([1], one_each(["a"]), one_each(List<Text>()), [7]) fails WrongItemCount {
     side: :second,
     item_count: 0,

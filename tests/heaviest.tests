@@ -76,8 +76,8 @@ test "of two paths that gain the same, the shorter is taken" {
   expect matroid.heaviest([2, 2, 2, 2, 2, 2], first, second).weight == 6
 }
 
-// Items 5 and 6 tie. Which is chosen depends on the search's first toll.
-test "a tie among the largest weights goes the way that it always has" {
+// Items 5 and 6 tie, and a first toll above the largest Int would choose item 6.
+test "a tie among the largest weights is broken by a first toll of the largest Int" {
   weights = [0, 1, 1, 5, 0, 9, 9].map(less => Int.max_value() - less) + [1]
   links = Rule.acyclic([(4, 4), (3, 2), (5, 2), (1, 1), (5, 3), (4, 5), (4, 1), (3, 0)])
   quotas = Rule.quotas([4, 1, 2, 3, 0, 0, 0, 0], group => 1 + group % 2)

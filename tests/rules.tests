@@ -85,7 +85,7 @@ test "a ready-made rule that's too long goes unnoticed inside a custom one" {
   expect best.items == [1, 2] and best.weight == 7
 }
 
-test "a set that's refused before its unknown item is reached still gets its answer" {
+test "a set that's refused before its unknown item is reached gets its answer" {
   expect not Rule.quotas(["a", "a"], _ => 1).allows([0, 1, 2])
   expect not Rule.nested_quotas([["a"], ["a"]], _ => 1).allows([0, 1, 2])
   expect not Rule.acyclic([("a", "b"), ("b", "a")]).allows([0, 1, 2])
