@@ -2,19 +2,19 @@
 // that the heaviest set of any size is that one, and then takes the lift out of the certificate.
 
 import ./bottleneck { is_closed, is_closed_at, is_least_closed }
-import ./checker { are_matroids, is_best_under, is_split, parts_add_up, weight_of }
 import ./filling {
   Filling, bottleneck_is_a_limit, full_sets_add_up, inner, is_around, is_best_of_size,
   is_bottleneck, is_drawn_from, is_full, outer, rest_of, sides_add_up,
 }
 import ./fit { Fit }
-import ./paths { Candidate, NotAMatroid }
+import ./paths { NotAMatroid }
 import ./proofs/circuits { room_for }
-import ./proofs/swaps { gains_nothing, is_optimal, optimal_gains_nothing, part_of, swap_is_allowed }
+import ./proofs/swaps { gains_nothing, optimal_gains_nothing, part_of, swap_is_allowed }
 import ./requirements { can_be_met }
 import ./rule { Rule }
 import ./search { Outcome, is_ascending, is_fresh, is_true, lists }
 import ./sets { is_set, is_subset }
+import ./terms { are_matroids, is_best_under, is_split, parts_add_up, weight_of }
 
 part proofs/bonus, proofs/bottleneck
 
@@ -57,7 +57,7 @@ internal fn propose(weights: [Int], first: Rule, second: Rule, required: [Int]) 
     least_closed_is_least(lifted, first, second, required, is_required, outcome, held)
   }
 
-  weight = total(weights, outcome.items)
+  weight = search.total(weights, outcome.items)
   Filling { items: outcome.items, weight, bottleneck: held, first_weights, second_weights }
 }
 
@@ -96,13 +96,4 @@ fn split(weights: [Int], is_required: [Bool], parts: [i128]) -> (List<i128>, Lis
   first_weights = List.filled_by(n, item => if is_required[item] { 0 } else { parts[item] - least })
   second_weights = List.filled_by(n, item => weights[item] - first_weights[item])
   (first_weights, second_weights)
-}
-
-// The checker has its own, so that one slip can't get past both.
-fn total(weights: [Int], items: [Int]) -> i128 {
-  proved require is_set(items, weights.size)
-  claim never panics
-  claim result == weight_of(weights, items)
-
-  items.sum(item => i128(weights[item]))
 }

@@ -4,22 +4,26 @@
 pub module
 
 import ./bonus
-import ./checker { are_matroids, is_certified, is_unbeaten, is_well_formed }
+import ./checks
 import ./filling
+import ./fullest_checker
+import ./heaviest_checker
 import ./nested
 import ./paths
 import ./quotas
 import ./requirements { can_be_met }
 import ./rule
-import ./search { is_ascending, outweighs_smaller_sets }
+import ./search { is_ascending }
 import ./sets { is_set }
+import ./solution { is_certified, is_unbeaten, is_well_formed }
+import ./terms { are_matroids, outweighs_smaller_sets }
 
 pub type Rule = rule.Rule
 pub type Quota = quotas.Quota
 pub type Side = rule.Side
-pub type Solution = checker.Solution
+pub type Solution = solution.Solution
 pub type Filling = filling.Filling
-pub type Flaw = checker.Flaw
+pub type Flaw = checks.Flaw
 pub type WrongItemCount = rule.WrongItemCount
 pub type CrossingGroups = nested.CrossingGroups
 pub type BadRequirement = requirements.BadRequirement
@@ -56,7 +60,7 @@ pub fn heaviest(weights: [Int], first: Rule, second: Rule) -> Solution
   proof first.ready_made_is_matroid(weights.size)
   proof second.ready_made_is_matroid(weights.size)
   solution = search.propose(weights, first, second)
-  checker.check(weights, first, second, solution) catch Flaw(flaw) {
+  heaviest_checker.check(weights, first, second, solution) catch Flaw(flaw) {
     if flaw is :not_allowed(_) | :not_best(_) and (first.is_custom() or second.is_custom()) {
       fail NotAMatroid {}
     }
@@ -84,7 +88,7 @@ pub fn check(weights: [Int], first: Rule, second: Rule, solution: Solution)
   claim before Rule.ask(_, items, _) { is_set(items, weights.size) }
   claim Rule.ask.calls.size <= 2 * weights.size + 2
 
-  checker.check(weights, first, second, solution)
+  heaviest_checker.check(weights, first, second, solution)
 }
 
 // Of the sets that have every required item and obey both rules, returns one with the most items,
@@ -117,7 +121,7 @@ pub fn fullest(weights: [Int], first: Rule, second: Rule, required: [Int]) -> Fi
 
   requirements.check(weights.size, first, second, required)
   answer = bonus.propose(weights, first, second, required)
-  filling.check(weights, first, second, required, answer) catch flaw {
+  fullest_checker.check(weights, first, second, required, answer) catch flaw {
     if first.is_custom() or second.is_custom() { fail NotAMatroid {} }
 
     // Above the search, these steps would stop the release of a program whose rule calls `fullest`.
@@ -152,5 +156,5 @@ pub fn check_fullest(weights: [Int], first: Rule, second: Rule, required: [Int],
   claim Rule.ask.calls.size <= 3 * weights.size + 4
 
   requirements.check(weights.size, first, second, required)
-  filling.check(weights, first, second, required, answer)
+  fullest_checker.check(weights, first, second, required, answer)
 }

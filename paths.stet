@@ -14,7 +14,7 @@
 // An edge can lower a path's cost. But the last round leaves each item a floor, and with two
 // matroids no edge lowers a path's height above that. So items are settled from the lowest up.
 
-import ./exchange { Graph, blocks, is_free, is_listed }
+import ./exchange { Graph, is_free, is_listed }
 import ./fit { Fit }
 import ./queue { Queue, Rank }
 

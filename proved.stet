@@ -1,12 +1,12 @@
 // This file is only here for its proofs, and the package's users can't import it.
 
 import ./bounds { check_is_known }
-import ./checker { weight_of }
 import ./cycles { has_cycle }
 import ./matroid { Filling, Quota, Rule, Solution }
 import ./nested { has_crossing, is_within_all }
 import ./quotas { is_within }
 import ./sets { is_set, is_subset }
+import ./terms { weight_of }
 
 // A proof about a custom rule only covers the functions that the package stores. This one stands
 // for all of them, since any rule is a list of the sets that it allows.

@@ -2,9 +2,6 @@
 // is then always the heaviest of its size, and the gains never rise, so the search can stop as soon
 // as no path gains anything.
 
-import ./checker {
-  Solution, adds_up, are_matroids, is_best_under, is_certified, is_split, total_weight, weight_of,
-}
 import ./exchange { Graph, blocks, is_free, is_listed }
 import ./fit { Fit }
 import ./paths { Candidate, NotAMatroid, Paths, is_valid_floor }
@@ -15,6 +12,8 @@ import ./proofs/swaps {
 }
 import ./rule { Rule }
 import ./sets { is_set }
+import ./solution { Solution, adds_up, is_certified }
+import ./terms { are_matroids, is_best_under, is_split, outweighs_smaller_sets, weight_of }
 
 part proofs/course, proofs/rounds
 
@@ -49,7 +48,7 @@ internal fn propose(weights: [Int], first: Rule, second: Rule) -> Solution fails
   first_weights = List.filled_by(weights.size, item => Int(outcome.first_weights[item]))
   second_weights = List.filled_by(weights.size, item => Int(outcome.second_weights[item]))
   prove first_weights == outcome.first_weights and second_weights == outcome.second_weights
-  weight = total_weight(weights, outcome.items)
+  weight = total(weights, outcome.items)
   Solution { items: outcome.items, weight, first_weights, second_weights }
 }
 
@@ -240,6 +239,15 @@ pub fn items_where(item_count: Size, matches: fn(Int) -> Bool) -> List<Int> {
   List.filled_by(item_count, item => item).filter(matches)
 }
 
+// The checkers have their own, so that one slip can't get past both.
+internal fn total(weights: [Int], items: [Int]) -> i128 {
+  proved require is_set(items, weights.size)
+  claim never panics
+  claim result == weight_of(weights, items)
+
+  items.sum(item => i128(weights[item]))
+}
+
 fn outcome_of(
   weights: [i128],
   chosen: [Int],
@@ -304,22 +312,4 @@ pub spec fn Outcome.is_best(self, first: Rule, second: Rule) -> Bool {
     and second.permits(@items, @second_weights.size)
     and is_best_under(first, @first_weights, @items)
     and is_best_under(second, @second_weights, @items)
-}
-
-// Every set that obeys both rules with fewer items is lighter than these.
-pub spec fn outweighs_smaller_sets(
-  weights: [Int],
-  first: Rule,
-  second: Rule,
-  items: [Int],
-) -> Bool {
-  opaque
-
-  every other: List<Int> {
-    if first.permits(other, weights.size)
-        and second.permits(other, weights.size)
-        and other.size < items.size {
-      weight_of(weights, other) < weight_of(weights, items)
-    }
-  }
 }

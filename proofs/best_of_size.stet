@@ -1,7 +1,7 @@
 // Why a set is the heaviest of its size under one matroid just if the greedy algorithm lets no
 // other item in.
 
-part of filling
+part of fullest_checker
 
 // The order has each item that isn't required, with the heaviest first and chosen ones first in a
 // tie.

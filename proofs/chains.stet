@@ -1,10 +1,10 @@
 // Why a whole chain of swaps can be made at once under one matroid, if it has no shortcut.
 
-import ../checker { weight_of }
 import ../exchange { blocks }
 import ../fit { Fit }
 import ../rule { Rule }
 import ../sets { is_set, is_subset, same_items_same_sum }
+import ../terms { weight_of }
 import ./swaps { is_optimal, part_of, swap_is_allowed }
 
 // Each item that the chain adds replaces the next, which blocks it and weighs the same. The last is

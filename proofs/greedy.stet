@@ -1,6 +1,6 @@
 // Why the greedy algorithm finds a heaviest set under one matroid.
 
-part of checker
+part of heaviest_checker
 
 spec fn weight_at(weights: [Int], item: Int) -> Int { weights.get(item) else 0 }
 

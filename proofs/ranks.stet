@@ -10,7 +10,7 @@ pub spec fn is_full(rule: Rule, n: Size, required: [Int], pool: [Int], items: [I
     and every item in pool { not rule.permits(items + [item], n) }
 }
 
-proof fn taking_stays_full(
+pub proof fn taking_stays_full(
   rule: Rule,
   n: Size,
   required: [Int],
@@ -132,7 +132,7 @@ pub proof fn bottleneck_is_a_limit(
   claim inside.size + outside.size - required.size <= size
 }
 
-proof fn Filling.certified_is_unbeaten(
+pub proof fn Filling.certified_is_unbeaten(
   self,
   weights: [Int],
   first: Rule,

@@ -1,8 +1,8 @@
 // Why a split of the weights shows that a set is the heaviest under both rules.
 
-part of checker
+part of solution
 
-proof fn certified_is_unbeaten(weights: [Int], first: Rule, second: Rule, solution: Solution) {
+pub proof fn certified_is_unbeaten(weights: [Int], first: Rule, second: Rule, solution: Solution) {
   claim if is_certified(weights, first, second, solution) {
     is_unbeaten(weights, first, second, solution.weight)
   }
@@ -20,9 +20,4 @@ proof fn certified_is_unbeaten(weights: [Int], first: Rule, second: Rule, soluti
       parts_add_up(weights, solution.first_weights, solution.second_weights, other)
     }
   }
-}
-
-pub proof fn parts_add_up(weights: [Int], first: [Int], second: [Int], items: [Int]) {
-  require is_split(weights, first, second)
-  claim weight_of(weights, items) == weight_of(first, items) + weight_of(second, items)
 }

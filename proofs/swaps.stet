@@ -1,9 +1,9 @@
 // What it takes for a set to be the best under one matroid, and which swaps keep it so.
 
-import ../checker { is_best_under, weight_of }
 import ../fit { Fit }
 import ../rule { Rule }
 import ../sets { is_set, is_subset }
+import ../terms { is_best_under, weight_of }
 import ./circuits { room_for }
 
 pub spec fn part_of(parts: [Int], item: Int) -> Int { parts.get(item) else 0 }
