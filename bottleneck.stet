@@ -3,9 +3,9 @@
 // makes no rule tests, since the search's last round has found every candidate's blockers.
 
 import ./fit { Fit }
+import ./item_lists { items_where }
 import ./paths { Candidate }
-import ./search { is_ascending, items_where }
-import ./sets { is_set, is_subset }
+import ./sets { is_ascending, is_set, is_subset }
 
 part proofs/sweeps
 

@@ -3,18 +3,18 @@
 
 pub module
 
-import ./bonus
 import ./checks
 import ./filling
 import ./fullest_checker
+import ./fullest_search
 import ./heaviest_checker
+import ./heaviest_search
 import ./nested
 import ./paths
 import ./quotas
 import ./requirements { can_be_met }
 import ./rule
-import ./search { is_ascending }
-import ./sets { is_set }
+import ./sets { is_ascending, is_set }
 import ./solution { is_certified, is_unbeaten, is_well_formed }
 import ./terms { are_matroids, outweighs_smaller_sets }
 
@@ -59,7 +59,7 @@ pub fn heaviest(weights: [Int], first: Rule, second: Rule) -> Solution
   second.check_item_count(:second, weights.size)
   proof first.ready_made_is_matroid(weights.size)
   proof second.ready_made_is_matroid(weights.size)
-  solution = search.propose(weights, first, second)
+  solution = heaviest_search.propose(weights, first, second)
   heaviest_checker.check(weights, first, second, solution) catch Flaw(flaw) {
     if flaw is :not_allowed(_) | :not_best(_) and (first.is_custom() or second.is_custom()) {
       fail NotAMatroid {}
@@ -120,7 +120,7 @@ pub fn fullest(weights: [Int], first: Rule, second: Rule, required: [Int]) -> Fi
   claim Rule.ask.calls.size <= (weights.size + 1).power(3) + 3 * weights.size + 4
 
   requirements.check(weights.size, first, second, required)
-  answer = bonus.propose(weights, first, second, required)
+  answer = fullest_search.propose(weights, first, second, required)
   fullest_checker.check(weights, first, second, required, answer) catch flaw {
     if first.is_custom() or second.is_custom() { fail NotAMatroid {} }
 

@@ -1,5 +1,5 @@
+import ./heaviest_search { propose }
 import ./rule { Rule }
-import ./search { propose }
 import ./tests/problems { on_time }
 
 // Counting a set takes as long as all of its items' lists of groups, which may be hundreds long. A

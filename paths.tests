@@ -1,4 +1,4 @@
-import ./search { propose }
+import ./heaviest_search { propose }
 import ./tests/problems { Road }
 
 const link_count = 120

@@ -1,9 +1,10 @@
-// Grows the chosen set by one item at a time, along the path of swaps that gains the most. The set
-// is then always the heaviest of its size, and the gains never rise, so the search can stop as soon
-// as no path gains anything.
+// The search that `heaviest` and `fullest` share. It grows the chosen set by one item at a time,
+// along the path of swaps that gains the most. The set is then always the heaviest of its size, and
+// the gains never rise, so the search can stop as soon as no path gains anything.
 
 import ./exchange { Graph, blocks, is_free, is_listed }
 import ./fit { Fit }
+import ./item_lists { items_where }
 import ./paths { Candidate, NotAMatroid, Paths, is_valid_floor }
 import ./proofs/chains { chain_stays_optimal, is_chain, is_swap }
 import ./proofs/swaps {
@@ -11,8 +12,7 @@ import ./proofs/swaps {
   optimal_has_nothing_negative, part_of,
 }
 import ./rule { Rule }
-import ./sets { is_set }
-import ./solution { Solution, adds_up, is_certified }
+import ./sets { is_ascending, is_set }
 import ./terms { are_matroids, is_best_under, is_split, outweighs_smaller_sets, weight_of }
 
 part proofs/course, proofs/rounds
@@ -26,37 +26,12 @@ pub data Outcome {
   candidates: List<Candidate>,
 }
 
-// The caller has to check the result, since it means nothing unless both rules are matroids.
-internal fn propose(weights: [Int], first: Rule, second: Rule) -> Solution fails NotAMatroid {
-  proved require first.is_for(weights.size) and second.is_for(weights.size)
-  claim if succeeds { is_tidy(weights, result) }
-  claim if are_matroids(weights, first, second) {
-    succeeds
-      and is_certified(weights, first, second, result)
-      and outweighs_smaller_sets(weights, first, second, result.items)
-  }
-
-  claim before Rule.ask(_, items, _) { is_set(items, weights.size) }
-  claim Rule.ask.calls.size <= (weights.size + 1).power(3)
-
-  wide_weights = weights.map(weight => i128(weight))
-  prove wide_weights == weights
-  prove every item, weight in wide_weights { weight == weights[item] and weight <= Int.max_value() }
-  outcome = run(wide_weights, Int.max_value(), first, second)
-
-  // Each part is between 0 and its item's weight, so it fits an Int.
-  first_weights = List.filled_by(weights.size, item => Int(outcome.first_weights[item]))
-  second_weights = List.filled_by(weights.size, item => Int(outcome.second_weights[item]))
-  prove first_weights == outcome.first_weights and second_weights == outcome.second_weights
-  weight = total(weights, outcome.items)
-  Solution { items: outcome.items, weight, first_weights, second_weights }
-}
-
-// The search itself. Its weights are wide enough for a caller to add a bonus to any Int. None is
-// above `limit`, which only affects how ties are broken.
-internal fn run(weights: [i128], limit: i128, first: Rule, second: Rule) -> Outcome
+// The weights are wide enough for a caller to add a bonus to any Int. `first_toll` stands for the
+// gain of the round before the first, so no weight may be above it. Any such toll gives as good a
+// set, but two tolls may break a tie differently, so each caller has to keep to its own.
+internal fn run(weights: [i128], first: Rule, second: Rule, first_toll: i128) -> Outcome
     fails NotAMatroid {
-  proved require limit > 0 and every weight in weights { weight <= limit }
+  proved require first_toll > 0 and every weight in weights { weight <= first_toll }
   proved require first.is_for(weights.size) and second.is_for(weights.size)
   claim if succeeds {
     result.is_tidy(weights) and result.has_every_candidate(weights)
@@ -79,7 +54,7 @@ internal fn run(weights: [i128], limit: i128, first: Rule, second: Rule) -> Outc
   var candidates = items_where(weights.size, item => weights[item] > 0).map(Candidate.new)
 
   // proofs/course.stet explains the floor and the toll.
-  var floor = List.filled(weights.size, i128(0)), toll = limit
+  var floor = List.filled(weights.size, i128(0)), toll = first_toll
   spec is_promised = are_matroids(weights, first, second)
   spec var rounds = 0
   proof if is_promised { starts_on_course(weights, first, second, floor, toll) }
@@ -231,23 +206,6 @@ fn apply(
   candidates.retain(each => not is_chosen[each.item])
 }
 
-pub fn items_where(item_count: Size, matches: fn(Int) -> Bool) -> List<Int> {
-  claim is_set(result, item_count) and is_ascending(result)
-  claim every item in 0..item_count { result.has(item) == matches(item) }
-  claim result == range_list(0, item_count).filter(matches)
-
-  List.filled_by(item_count, item => item).filter(matches)
-}
-
-// The checkers have their own, so that one slip can't get past both.
-internal fn total(weights: [Int], items: [Int]) -> i128 {
-  proved require is_set(items, weights.size)
-  claim never panics
-  claim result == weight_of(weights, items)
-
-  items.sum(item => i128(weights[item]))
-}
-
 fn outcome_of(
   weights: [i128],
   chosen: [Int],
@@ -267,19 +225,7 @@ fn outcome_of(
 
 // The terms below are for claims, and are never compiled.
 
-pub spec fn is_ascending(items: [Int]) -> Bool {
-  every at in 1..items.size { items[at - 1] < items[at] }
-}
-
-// All that's true of a proposal whatever the rules say.
-pub spec fn is_tidy(weights: [Int], solution: Solution) -> Bool {
-  is_set(solution.items, weights.size)
-    and is_ascending(solution.items)
-    and (every item in solution.items { weights[item] > 0 })
-    and adds_up(weights, solution)
-}
-
-// The same of an outcome.
+// All that's true of an outcome whatever the rules say.
 pub spec fn Outcome.is_tidy(self, weights: [Int]) -> Bool {
   is_set(@items, weights.size)
     and is_ascending(@items)

@@ -1,4 +1,5 @@
 import random
+import ./heaviest_search { propose }
 import ./tests/helpers { random_rule }
 import ./tests/problems { Road, obeys }
 
@@ -38,5 +39,5 @@ test "the search takes weights that are too large for an Int" {
   most = i128.max_value()
   first = Rule.quotas([0, 0, 1, 2], _ => 1)
   second = Rule.quotas([0, 1, 0, 2], _ => 1)
-  expect run([most, most - 1, most - 2, i128.min_value()], most, first, second).items == [1, 2]
+  expect run([most, most - 1, most - 2, i128.min_value()], first, second, most).items == [1, 2]
 }

@@ -8,6 +8,10 @@ pub spec fn is_subset(small: [Int], large: [Int]) -> Bool {
   every item in small { large.has(item) }
 }
 
+pub spec fn is_ascending(items: [Int]) -> Bool {
+  every at in 1..items.size { items[at - 1] < items[at] }
+}
+
 pub proof fn same_items_same_sum(a: [Int], b: [Int], f: fn(Int) -> Int) {
   require a.all_distinct(item => item), b.all_distinct(item => item)
   require is_subset(a, b), is_subset(b, a)

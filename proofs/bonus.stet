@@ -1,7 +1,7 @@
 // Why the heaviest set by the lifted weights has the required items, and why its certificate still
 // holds once the lift is taken out.
 
-part of bonus
+part of fullest_search
 
 spec fn bonus_for(n: Int, largest: Int) -> Int {
   opaque

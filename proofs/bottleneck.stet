@@ -4,7 +4,7 @@
 // first rule. The bonus leaves a wide gap among the second parts, and the items below it are such a
 // list. The least closed list is within that one, so it is too.
 
-part of bonus
+part of fullest_search
 
 // The search has ended with a set that has the required items.
 spec fn is_filled(

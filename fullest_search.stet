@@ -7,13 +7,14 @@ import ./filling {
   is_bottleneck, is_drawn_from, is_full, outer, rest_of, sides_add_up,
 }
 import ./fit { Fit }
+import ./item_lists { total }
 import ./paths { NotAMatroid }
 import ./proofs/circuits { room_for }
 import ./proofs/swaps { gains_nothing, optimal_gains_nothing, part_of, swap_is_allowed }
 import ./requirements { can_be_met }
 import ./rule { Rule }
-import ./search { Outcome, is_ascending, is_fresh, is_true, lists }
-import ./sets { is_set, is_subset }
+import ./search { Outcome, is_fresh, is_true, lists }
+import ./sets { is_ascending, is_set, is_subset }
 import ./terms { are_matroids, is_best_under, is_split, parts_add_up, weight_of }
 
 part proofs/bonus, proofs/bottleneck
@@ -44,7 +45,9 @@ internal fn propose(weights: [Int], first: Rule, second: Rule, required: [Int]) 
 
   largest = largest_magnitude(weights)
   lifted = lift(weights, is_required, largest)
-  outcome = search.run(lifted, i128.max_value(), first, second)
+
+  // Lifted weights can be far above the largest Int, so `heaviest`'s toll wouldn't cover them.
+  outcome = search.run(lifted, first, second, first_toll: i128.max_value())
   held = bottleneck.find(outcome.candidates, is_required)
   (first_weights, second_weights) = split(weights, is_required, outcome.first_weights)
   proof if is_promised {
@@ -57,7 +60,7 @@ internal fn propose(weights: [Int], first: Rule, second: Rule, required: [Int]) 
     least_closed_is_least(lifted, first, second, required, is_required, outcome, held)
   }
 
-  weight = search.total(weights, outcome.items)
+  weight = total(weights, outcome.items)
   Filling { items: outcome.items, weight, bottleneck: held, first_weights, second_weights }
 }
 
