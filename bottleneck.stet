@@ -29,8 +29,8 @@ internal fn find(candidates: [Candidate], is_required: [Bool]) -> List<Int> {
   }
 }
 
-// Adds each candidate that the second rule has room for, with the items that block it under the
-// first. It says whether there were any.
+// Adds each candidate that the second rule would take without the held items, along with the items
+// that block it under the first. It says whether there were any.
 fn sweep(candidates: [Candidate], is_required: [Bool], edit is_held: List<Bool>) -> Bool {
   spec left = (old is_held).count(each => not each)
   proved require are_apart(candidates, is_required.size)
@@ -40,14 +40,14 @@ fn sweep(candidates: [Candidate], is_required: [Bool], edit is_held: List<Bool>)
   claim if result {
     is_held.count(each => not each) < left
   } else {
-    have_no_room(candidates, is_held)
+    are_held_or_shut_out(candidates, is_held)
   }
 
   var has_grown = false
   for at, candidate in candidates {
     invariant is_held.count(each => not each) + Int(has_grown) <= left
 
-    if is_held[candidate.item] or not has_room(candidate.second, is_held) { continue }
+    if is_held[candidate.item] or not fits_without_held(candidate.second, is_held) { continue }
     spec was_held = is_held
     hold(candidate, is_required, edit is_held)
     proof holding_stays_under_way(candidates, is_required, was_held, at, is_held)
@@ -72,7 +72,7 @@ fn hold(candidate: Candidate, is_required: [Bool], edit is_held: List<Bool>) {
 }
 
 // The candidate would fit if the held items weren't chosen.
-fn has_room(fit: Fit, is_held: [Bool]) -> Bool {
+fn fits_without_held(fit: Fit, is_held: [Bool]) -> Bool {
   match fit {
     :free => true
     :blocked_by(blockers) => blockers.any(blocker => is_held[blocker])

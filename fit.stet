@@ -1,9 +1,8 @@
 // Works out how an item could join the chosen set under one rule. All of the search's rule tests
 // are made here.
 
-import ./nested { Tally }
 import ./proofs/circuits { are_replaceable, range_has_no_blocker, replaceable_are_a_circuit }
-import ./rule { Rule }
+import ./rule { Rule, Selection }
 import ./sets { is_set, is_subset }
 
 // An item can either be added as it is, or only in place of one of the chosen items that block it.
@@ -19,18 +18,19 @@ pub fn Fit.is_stale(self, is_chosen: [Bool]) -> Bool {
   }
 }
 
-// `n` is the number of items. The answer means nothing unless `chosen` is allowed.
-// `tally` is the rule's own, for the same set.
-internal fn find(rule: Rule, chosen: [Int], tally: Tally?, item: Int, n: ProofOnly<Size>) -> Fit {
-  proved require rule.is_for(n) and is_set(chosen + [item], n)
-  proved require rule.is_tally_of(tally, chosen)
+// The answer means nothing unless the chosen set is allowed.
+internal fn find(selection: Selection, item: Int) -> Fit {
+  spec rule = selection.rule
+  spec chosen = selection.chosen
+  spec n = selection.n
+  proved require is_set(chosen + [item], n)
   claim result.is_among(chosen)
   claim if rule.is_matroid(n) and rule.permits(chosen, n) { result.is_true(rule, chosen, item, n) }
   claim Rule.ask.calls.size <= 2 * chosen.size + 1
 
-  if rule.has_room(chosen, tally, item, n) { return :free }
-  known = rule.known_blockers(chosen, tally, item, n)
-  :blocked_by(known else search_for_blockers(rule, chosen, item, n))
+  if selection.has_room(item) { return :free }
+  known = selection.known_blockers(item)
+  :blocked_by(known else search_for_blockers(selection.rule, selection.chosen, item, selection.n))
 }
 
 // Dropping some chosen items makes room just if one of them is a blocker. So halving finds a few

@@ -6,18 +6,15 @@ fn expect_true_blockers(rule: Rule, item_count: Size) {
   n: ProofOnly<Size> = proof_only(item_count)
   var chosen = List<Int>(), blocked = List<Int>()
   for item in 0..item_count {
-    if find(rule, chosen, rule.tally(chosen, n), item, n) is :free {
-      chosen.push(item)
-    } else {
-      blocked.push(item)
-    }
+    if find(rule.select(chosen, n), item) is :free { chosen.push(item) } else { blocked.push(item) }
   }
 
   expect rule.allows(chosen)
+  custom = Rule.custom(obeys(_, rule))
   for item in blocked {
     expected = chosen.filter(out => rule.allows(chosen.filter(kept => kept != out) + [item]))
-    expect find(rule, chosen, rule.tally(chosen, n), item, n) == :blocked_by(expected)
-    expect find(Rule.custom(obeys(_, rule)), chosen, none, item, n) == :blocked_by(expected)
+    expect find(rule.select(chosen, n), item) == :blocked_by(expected)
+    expect find(custom.select(chosen, n), item) == :blocked_by(expected)
   }
 }
 

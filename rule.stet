@@ -7,7 +7,7 @@ import ./nested { CrossingGroups, NestedQuotas, Tally, has_crossing, is_within_a
 import ./quotas { Quota, Quotas, is_within }
 import ./sets { is_set, is_subset }
 
-part proofs/rule
+part selection, proofs/rule
 
 pub type Rule { kind: Kind }
 
@@ -115,62 +115,6 @@ internal fn Rule.allows_with(self, items: [Int], item: Int, n: ProofOnly<Size>) 
   @ask(items + [item], n)
 }
 
-// Only nested quotas count the chosen set ahead of the items that are tried against it, which is
-// what makes them faster than a custom rule.
-internal fn Rule.tally(self, chosen: [Int], n: ProofOnly<Size>) -> Tally? {
-  proved require @is_for(n) and is_set(chosen, n)
-  claim @is_tally_of(result, chosen)
-
-  if @kind is :nested(quotas) { quotas.tally(chosen) } else { none }
-}
-
-// Says whether an item can be added to an allowed set.
-internal fn Rule.has_room(
-  self,
-  chosen: [Int],
-  tally: Tally?,
-  item: Int,
-  n: ProofOnly<Size>,
-) -> Bool {
-  proved require @is_for(n) and is_set(chosen + [item], n) and @is_tally_of(tally, chosen)
-  claim if @permits(chosen, n) { result == @permits(chosen + [item], n) } by {
-    pigeonhole_in_range(chosen + [item], each => each, 0, n)
-  }
-
-  claim Rule.ask.calls.size <= 1
-
-  if @kind is :nested(quotas) and tally is some(counts) {
-    quotas.has_room(counts, item, proof_only(chosen))
-  } else {
-    @allows_with(chosen, item, n)
-  }
-}
-
-// For an item that can't be added to an allowed set, the items that it could replace. It's none for
-// a custom rule, which can only be tested.
-internal fn Rule.known_blockers(
-  self,
-  chosen: [Int],
-  tally: Tally?,
-  item: Int,
-  n: ProofOnly<Size>,
-) -> List<Int>? {
-  proved require @is_for(n) and is_set(chosen + [item], n) and @is_tally_of(tally, chosen)
-  claim if result is some(blockers) { is_subset(blockers, chosen) }
-  claim if result is some(blockers) and @permits(chosen, n) and not @permits(chosen + [item], n) {
-    @is_circuit(blockers, item, n)
-  } by {
-    if result is some(blockers) { @circuit_carries_over(chosen, blockers, item, n) }
-  }
-
-  match @kind {
-    :quotas(quotas) => quotas.blockers(chosen, item)
-    :nested(quotas) => quotas.blockers(try tally, item, proof_only(chosen))
-    :acyclic(forest) => forest.blockers(chosen, item)
-    :custom(_) => none
-  }
-}
-
 internal fn Rule.is_custom(self) -> Bool { @kind is :custom(_) }
 
 // A custom rule has no count, since it's asked about whatever items there are.
@@ -249,16 +193,6 @@ pub spec fn Rule.can_grow(self, n: Int) -> Bool {
         any item in large { @permits(small + [item], n) }
       }
     }
-  }
-}
-
-// Like all that a `proved require` names, this mustn't lead to what a custom rule answers, since
-// that rule may run a search.
-internal spec fn Rule.is_tally_of(self, tally: Tally?, chosen: [Int]) -> Bool {
-  if @kind is :nested(quotas) {
-    tally is some(counts) and quotas.is_tally_of(counts, chosen)
-  } else {
-    true
   }
 }
 

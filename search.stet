@@ -147,18 +147,13 @@ fn refresh(
   claim Rule.ask.calls.size <= (old candidates).size * tests_each
 
   n: ProofOnly<Size> = proof_only(is_chosen.size)
-  first_tally = first.tally(chosen, n)
-  second_tally = second.tally(chosen, n)
+  under_first = first.select(chosen, n)
+  under_second = second.select(chosen, n)
   for at, edit each in candidates {
     invariant Rule.ask.calls.size <= at * tests_each
 
-    if each.first.is_stale(is_chosen) {
-      each.first = fit.find(first, chosen, first_tally, each.item, n)
-    }
-
-    if each.second.is_stale(is_chosen) {
-      each.second = fit.find(second, chosen, second_tally, each.item, n)
-    }
+    if each.first.is_stale(is_chosen) { each.first = fit.find(under_first, each.item) }
+    if each.second.is_stale(is_chosen) { each.second = fit.find(under_second, each.item) }
   }
 }
 

@@ -27,7 +27,7 @@ spec fn is_shut_out(fit: Fit, is_held: [Bool]) -> Bool {
   fit is not :free and every blocker in fit.blockers() { not is_marked(is_held, blocker) }
 }
 
-spec fn have_no_room(candidates: [Candidate], is_held: [Bool]) -> Bool {
+spec fn are_held_or_shut_out(candidates: [Candidate], is_held: [Bool]) -> Bool {
   every each in candidates {
     is_marked(is_held, each.item) or is_shut_out(each.second, is_held)
   }
