@@ -9,7 +9,7 @@ import ./fullest_checker
 import ./fullest_search
 import ./heaviest_checker
 import ./heaviest_search
-import ./nested
+import ./nested_quotas
 import ./paths
 import ./quotas
 import ./requirements { can_be_met }
@@ -25,7 +25,7 @@ pub type Solution = solution.Solution
 pub type Filling = filling.Filling
 pub type Flaw = checks.Flaw
 pub type WrongItemCount = rule.WrongItemCount
-pub type CrossingGroups = nested.CrossingGroups
+pub type CrossingGroups = nested_quotas.CrossingGroups
 pub type BadRequirement = requirements.BadRequirement
 pub type NotAMatroid = paths.NotAMatroid
 

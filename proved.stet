@@ -3,7 +3,7 @@
 import ./bounds { check_is_known }
 import ./cycles { has_cycle }
 import ./matroid { Filling, Quota, Rule, Solution }
-import ./nested { has_crossing, is_within_all }
+import ./nested_quotas { has_crossing, is_within_all }
 import ./quotas { is_within }
 import ./sets { is_set, is_subset }
 import ./terms { weight_of }

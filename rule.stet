@@ -3,7 +3,7 @@
 
 import ./cycles { has_cycle }
 import ./forest { Forest }
-import ./nested { CrossingGroups, NestedQuotas, Tally, has_crossing, is_within_all }
+import ./nested_quotas { CrossingGroups, NestedQuotas, Tally, has_crossing, is_within_all }
 import ./quotas { Quota, Quotas, is_within }
 import ./sets { is_set, is_subset }
 

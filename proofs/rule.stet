@@ -1,5 +1,5 @@
-// Applies a matroid's conditions, and carries the facts about quotas and forests over to a Rule
-// that's made of them.
+// Applies a matroid's conditions, and carries the facts about each kind of ready-made rule over to
+// the Rule that holds it.
 
 part of rule
 

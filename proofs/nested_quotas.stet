@@ -1,6 +1,6 @@
 // Why quotas whose groups nest are a matroid, and why an item's tightest group holds its blockers.
 
-part of nested
+part of nested_quotas
 
 // If each item of one set that passes a test is in another, the other has as many that pass.
 proof fn counts_no_more(a: [Int], b: [Int], passes: fn(Int) -> Bool) {

@@ -1,7 +1,7 @@
 // Nested quotas in terms of their groups' numbers, and why numbering the groups and dropping their
 // repeats changes nothing.
 
-part of nested
+part of nested_quotas
 
 spec fn are_below(groups_of: [List<Size>], group_count: Int) -> Bool {
   every groups in groups_of {

@@ -2,11 +2,11 @@
 // another. It's known as a laminar matroid.
 
 import ./bounds { check_is_known }
-import ./nesting { cross }
+import ./crossings { cross }
 import ./quotas { Quota }
 import ./sets { is_set, is_subset }
 
-part proofs/nested, proofs/numbering
+part proofs/nested_quotas, proofs/numbered_groups
 
 // Groups are numbered from 0. `groups_of` has a list for each item. `quota_of` has an entry for
 // each group, and `rivals_of` has the items that compete for that quota, in ascending order.
@@ -105,7 +105,7 @@ fn NestedQuotas.of_numbers(numbered: [List<Size>], take quota_of: List<Quota>) -
   groups_of = numbered.map(without_repeats)
   proof repeats_change_nothing(numbered, groups_of, quota_of)
   rivals_of = rivals(groups_of, quota_of)
-  if nesting.find_crossing(rivals_of, groups_of.size) is some(crossing) {
+  if crossings.find_crossing(rivals_of, groups_of.size) is some(crossing) {
     listed = numbered[crossing.shared_item]
     first = listed.find(crossing.first) else panic("the shared item is in both groups")
     second = listed.find(crossing.second) else panic("the shared item is in both groups")
