@@ -3,6 +3,7 @@
 import graph { UnionFind }
 import ./bounds { check_is_known }
 import ./cycles { Step, has_cycle, is_cycle }
+import ./numbering { Numbering }
 import ./sets { is_set, is_subset, same_items_same_sum }
 
 part proofs/cycles, proofs/forest, proofs/trimming
@@ -18,22 +19,17 @@ pub fn Forest.new<Node: Key + Copy>(links: [(Node, Node)]) -> Forest {
     if is_set(items, links.size) { result.is_forest(items) == not has_cycle(links, items) }
   }
 
-  var numbers = Map<Node, Size>(), ends = List<(Size, Size)>()
+  var numbering = Numbering<Node>(), ends = List<(Size, Size)>()
   for item, (from, to) in links {
-    invariant every at, entry in numbers.entry_list() { entry.value == at }
     invariant every before in 0..item {
-      ends[before].0 < numbers.size
-        and ends[before].1 < numbers.size
-        and numbers.entry_list()[ends[before].0].key == links[before].0
-        and numbers.entry_list()[ends[before].1].key == links[before].1
+      numbering.gives(links[before].0, ends[before].0)
+        and numbering.gives(links[before].1, ends[before].1)
     }
 
-    from_number = numbers.get_or_insert(from, numbers.size)
-    to_number = numbers.get_or_insert(to, numbers.size)
-    ends.push((from_number, to_number))
+    ends.push((numbering.number(from), numbering.number(to)))
   }
 
-  forest = Forest { node_count: numbers.size, ends }
+  forest = Forest { node_count: numbering.size(), ends }
   prove forest.stands_for(links)
   prove every items: List<Int> {
     if is_set(items, links.size) { forest.is_forest(items) == not has_cycle(links, items) }

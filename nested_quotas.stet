@@ -3,6 +3,7 @@
 
 import ./bounds { check_is_known }
 import ./crossings { cross }
+import ./numbering { Numbering, are_numbers_of }
 import ./quotas { Quota }
 import ./sets { is_set, is_subset }
 
@@ -49,8 +50,10 @@ pub fn NestedQuotas.new<Group: Key + Copy>(
     }
   }
 
-  (numbered, names) = number_groups(groups)
-  quota_of = names.map(name => quota(name))
+  var numbering = Numbering<Group>(), numbered = List<List<Size>>()
+  for listed in groups { numbered.push(numbering.number_each(listed)) }
+  quota_of = numbering.map(quota)
+  spec names = numbering.names()
   proof same_crossings(groups, quota, numbered, names, quota_of)
   prove every items: List<Int> {
     are_met(numbered, quota_of, items) == is_within_all(groups, quota, items)
@@ -59,35 +62,6 @@ pub fn NestedQuotas.new<Group: Key + Copy>(
   }
 
   NestedQuotas.of_numbers(numbered, quota_of)
-}
-
-// Returns the same lists with a number in place of each group, and the group that has each number.
-fn number_groups<Group: Key + Copy>(groups: [List<Group>]) -> (List<List<Size>>, List<Group>) {
-  claim stand_for(groups, result.0, result.1)
-
-  var numbers = Map<Group, Size>(), numbered = List<List<Size>>()
-  for item, listed in groups {
-    invariant every at, entry in numbers.entry_list() { entry.value == at }
-    invariant every before in 0..item {
-      are_numbers_of(groups[before], numbered[before], numbers.keys())
-    }
-
-    var own = List<Size>()
-    for done, group in listed {
-      invariant every at, entry in numbers.entry_list() { entry.value == at }
-      invariant every before in 0..item {
-        are_numbers_of(groups[before], numbered[before], numbers.keys())
-      }
-
-      invariant are_numbers_of(listed[..done], own, numbers.keys())
-
-      own.push(numbers.get_or_insert(group, numbers.size))
-    }
-
-    numbered.push(own)
-  }
-
-  (numbered, numbers.keys())
 }
 
 fn NestedQuotas.of_numbers(numbered: [List<Size>], take quota_of: List<Quota>) -> NestedQuotas

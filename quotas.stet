@@ -1,6 +1,7 @@
 // The rule that each group of items has a quota, which is known as a partition matroid.
 
 import ./bounds { check_is_known }
+import ./numbering { Numbering }
 import ./sets { is_set, is_subset }
 
 part proofs/quotas
@@ -15,18 +16,9 @@ pub fn Quotas.new<Group: Key + Copy>(groups: [Group], quota: fn(Group) -> Quota)
   claim result.item_count() == groups.size
   claim every items: List<Int> { result.are_met_by(items) == is_within(groups, quota, items) }
 
-  var numbers = Map<Group, Size>(), group_of = List<Size>()
-  for item, group in groups {
-    invariant every at, entry in numbers.entry_list() { entry.value == at }
-    invariant every before in 0..item {
-      group_of[before] < numbers.size
-        and numbers.entry_list()[group_of[before]].key == groups[before]
-    }
-
-    group_of.push(numbers.get_or_insert(group, numbers.size))
-  }
-
-  quotas = Quotas { group_of, quota_of: numbers.map((group, _) => quota(group)) }
+  var numbering = Numbering<Group>()
+  group_of = numbering.number_each(groups)
+  quotas = Quotas { group_of, quota_of: numbering.map(quota) }
   prove every items: List<Int> { quotas.are_met_by(items) == is_within(groups, quota, items) } by {
     quotas.are_met_just_if_within(groups, quota, items)
   }

@@ -108,15 +108,6 @@ proof fn repeats_leave_usable(
   if limit > 0 { repeats_leave_usable(a, b, quota_of, group, limit - 1) }
 }
 
-spec fn are_numbers_of<Group: Key + Copy>(
-  listed: [Group],
-  numbers: [Size],
-  names: [Group],
-) -> Bool {
-  numbers.size == listed.size
-    and every at, number in numbers { number < names.size and names[number] == listed[at] }
-}
-
 spec fn stand_for<Group: Key + Copy>(
   groups: [List<Group>],
   numbered: [List<Size>],
