@@ -2,7 +2,7 @@
 // rules themselves, and asks those only whether a set is allowed.
 
 import ./checks { Flaw, check_is_set, check_split, total_weight }
-import ./rule { Rule, Side, WrongItemCount }
+import ./rule { Rule, Side }
 import ./sets { is_set }
 import ./solution {
   Solution, adds_up, certified_is_unbeaten, is_certified, is_unbeaten, is_well_formed,
@@ -11,8 +11,8 @@ import ./terms { are_matroids, is_best_under, weight_of }
 
 part proofs/greedy
 
-pub fn check(weights: [Int], first: Rule, second: Rule, solution: Solution)
-    fails Flaw | WrongItemCount {
+internal fn check(weights: [Int], first: Rule, second: Rule, solution: Solution) fails Flaw {
+  proved require first.is_for(weights.size) and second.is_for(weights.size)
   claim if succeeds { is_well_formed(weights, first, second, solution) }
   claim if are_matroids(weights, first, second) {
     succeeds == is_certified(weights, first, second, solution)
@@ -25,13 +25,11 @@ pub fn check(weights: [Int], first: Rule, second: Rule, solution: Solution)
   }
 
   claim if is_set(solution.items, weights.size) and adds_up(weights, solution) {
-    succeeds or fails WrongItemCount | Flaw.not_allowed(_) | Flaw.not_best(_)
+    succeeds or fails Flaw.not_allowed(_) | Flaw.not_best(_)
   }
 
   claim Rule.ask.calls.size <= 2 * weights.size + 2
 
-  first.check_item_count(:first, weights.size)
-  second.check_item_count(:second, weights.size)
   check_is_set(solution.items, weights.size)
   if solution.weight != total_weight(weights, solution.items) { fail Flaw.wrong_total }
   check_split(weights, widen(solution.first_weights), widen(solution.second_weights))

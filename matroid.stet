@@ -55,17 +55,10 @@ pub fn heaviest(weights: [Int], first: Rule, second: Rule) -> Solution
   claim before Rule.ask(_, items, _) { is_set(items, weights.size) }
   claim Rule.ask.calls.size <= (weights.size + 1).power(3) + 2 * weights.size + 2
 
-  first.check_item_count(:first, weights.size)
-  second.check_item_count(:second, weights.size)
-  proof first.ready_made_is_matroid(weights.size)
-  proof second.ready_made_is_matroid(weights.size)
+  requirements.check_item_counts(weights.size, first, second)
   solution = heaviest_search.propose(weights, first, second)
-  heaviest_checker.check(weights, first, second, solution) catch Flaw(flaw) {
-    if flaw is :not_allowed(_) | :not_best(_) and (first.is_custom() or second.is_custom()) {
-      fail NotAMatroid {}
-    }
-
-    panic("the search's own solution was refused: {flaw}")
+  heaviest_checker.check(weights, first, second, solution) catch flaw {
+    blame_a_custom_rule(first, second, flaw, proof_only(weights.size))
   }
 
   solution
@@ -88,6 +81,7 @@ pub fn check(weights: [Int], first: Rule, second: Rule, solution: Solution)
   claim before Rule.ask(_, items, _) { is_set(items, weights.size) }
   claim Rule.ask.calls.size <= 2 * weights.size + 2
 
+  requirements.check_item_counts(weights.size, first, second)
   heaviest_checker.check(weights, first, second, solution)
 }
 
@@ -122,12 +116,7 @@ pub fn fullest(weights: [Int], first: Rule, second: Rule, required: [Int]) -> Fi
   requirements.check(weights.size, first, second, required)
   answer = fullest_search.propose(weights, first, second, required)
   fullest_checker.check(weights, first, second, required, answer) catch flaw {
-    if first.is_custom() or second.is_custom() { fail NotAMatroid {} }
-
-    // Above the search, these steps would stop the release of a program whose rule calls `fullest`.
-    proof first.ready_made_is_matroid(weights.size)
-    proof second.ready_made_is_matroid(weights.size)
-    panic("the search's own filling was refused: {flaw}")
+    blame_a_custom_rule(first, second, flaw, proof_only(weights.size))
   }
 
   answer
@@ -157,4 +146,15 @@ pub fn check_fullest(weights: [Int], first: Rule, second: Rule, required: [Int],
 
   requirements.check(weights.size, first, second, required)
   fullest_checker.check(weights, first, second, required, answer)
+}
+
+// A checker has refused a search's own answer, which can't happen with two matroids.
+fn blame_a_custom_rule(first: Rule, second: Rule, flaw: Flaw, n: ProofOnly<Size>)
+    fails NotAMatroid {
+  if first.is_custom() or second.is_custom() { fail NotAMatroid {} }
+
+  // Ahead of the search, these steps would stop the release of a program whose rule runs one.
+  proof first.ready_made_is_matroid(n)
+  proof second.ready_made_is_matroid(n)
+  panic("the search's own answer was refused: {flaw}")
 }

@@ -1,4 +1,5 @@
-// Refuses a problem whose required items can't be had, before it's searched or checked.
+// Refuses a problem before it's searched or checked, if a rule doesn't fit it or its required items
+// can't be had.
 
 import ./rule { Rule, Side, WrongItemCount }
 import ./sets { is_set }
@@ -16,6 +17,11 @@ BadRequirement is Shown {
   }
 }
 
+pub fn check_item_counts(n: Size, first: Rule, second: Rule) fails WrongItemCount {
+  first.check_item_count(:first, n)
+  second.check_item_count(:second, n)
+}
+
 pub fn check(n: Size, first: Rule, second: Rule, required: [Int])
     fails WrongItemCount | BadRequirement {
   claim succeeds == can_be_met(n, first, second, required)
@@ -25,8 +31,7 @@ pub fn check(n: Size, first: Rule, second: Rule, required: [Int])
   // This follows from the first claim, but still serves a program whose rule calls `fullest`.
   claim if succeeds { is_set(required, n) }
 
-  first.check_item_count(:first, n)
-  second.check_item_count(:second, n)
+  check_item_counts(n, first, second)
 
   var is_seen = List.filled(n, false)
   for item in required {
