@@ -8,7 +8,7 @@
 5. A quota is never exceeded, however many an item counts against. An acyclic rule never lets a cycle through. A ready-made rule refuses no other set, and is always a matroid.
 6. Any integer weights work. Nothing overflows.
 7. My rule is tested a polynomial number of times, whatever the weights and even if it isn't a matroid, so hundreds of items are practical. It's only asked about real items, with none repeated.
-8. My program can be released, within the limits that README.md gives, even if its custom rule makes a ready-made rule, or runs a search or a checker.
+8. My program can be released, within the limits that README.md gives, even if its custom rule makes a ready-made rule, or runs a search or a checker. "Keeping programs releasable" in rule.stet says what that asks of the code.
 
 ## Other rules
 - The same call always returns the same set. Which of several tied sets that is may change if the items or the rules are reordered.

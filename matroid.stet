@@ -153,7 +153,7 @@ fn blame_a_custom_rule(first: Rule, second: Rule, flaw: Flaw, n: ProofOnly<Size>
     fails NotAMatroid {
   if first.is_custom() or second.is_custom() { fail NotAMatroid {} }
 
-  // Ahead of the search, these steps would stop the release of a program whose rule runs one.
+  // These steps can't come before the search. See "Keeping programs releasable" in rule.stet.
   proof first.ready_made_is_matroid(n)
   proof second.ready_made_is_matroid(n)
   panic("the search's own answer was refused: {flaw}")

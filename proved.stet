@@ -57,8 +57,7 @@ pub fn allows_explains_a_stop(rule: Rule, items: [Int]) -> Bool {
   rule.allows(items)
 }
 
-// The ready-made rules can't claim that they're matroids, or what they permit, since a caller's
-// custom rule may be what makes them.
+// The ready-made rules can't claim this themselves. See "Keeping programs releasable" in rule.stet.
 pub fn quotas_are_a_matroid(groups: [Text], quota: fn(Text) -> Quota) -> Rule {
   claim result.is_for(groups.size) and result.is_matroid(groups.size)
   claim every items: List<Int> {

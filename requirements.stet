@@ -28,7 +28,8 @@ pub fn check(n: Size, first: Rule, second: Rule, required: [Int])
   claim (fails WrongItemCount) == not (first.is_for(n) and second.is_for(n))
   claim Rule.ask.calls.size <= 2
 
-  // This follows from the first claim, but still serves a program whose rule calls `fullest`.
+  // This follows from the first claim, but not every program can use that one. See "Keeping
+  // programs releasable" in rule.stet.
   claim if succeeds { is_set(required, n) }
 
   check_item_counts(n, first, second)

@@ -1,5 +1,29 @@
 // A rule says which sets of items are allowed. Items are numbered from 0, and a set is a list of
 // those numbers, in any order and with none repeated.
+//
+// Keeping programs releasable
+//
+// A caller's custom rule may call this package, and a release of the caller's program proves some
+// of the package's claims again, with that rule inside them. `is_obeyed_by` is defined by what a
+// custom rule answers, and so is each term that's built on it, such as `permits` and `is_matroid`.
+// If the rule calls a function whose claims use those terms, they're defined in terms of
+// themselves, and the release stops. The package's own proof can't see that, but test/release.sh
+// can. So nothing that a program has to prove again may lead to those terms:
+//
+// 1. Every program proves the `proved require` of each `pub` function that it reaches, even in a
+//    module that it can't import. So a helper that has one is `internal`, and a program with no
+//    claims of its own proves nothing.
+// 2. A program with any claim proves every `proved require` again, along with the claims and steps
+//    that it rests on. So none of those says what a rule allows. That goes in the condition of a
+//    claim instead, which is often named `is_promised`. It's also why `requirements.check` has a
+//    claim about sets alone, and why the steps that say a rule is a matroid come after the search,
+//    in `blame_a_custom_rule`.
+// 3. The claims of making a ready-made rule use `is_ready_made_for` and `ready_made_permits`, which
+//    leave custom rules out. Lemmas in proofs/rule.stet turn those into `is_matroid` and `permits`
+//    for a caller, and proved.stet, which no program reaches, claims the result.
+//
+// The promises of the searches and checkers have to use those terms, which leaves the limit on a
+// program's own claims that README.md gives.
 
 import ./cycles { has_cycle }
 import ./forest { Forest }
@@ -155,9 +179,8 @@ pub spec fn Rule.permits(self, items: [Int], item_count: Int) -> Bool {
   items.size <= Size.max_items() and is_set(items, item_count) and @is_obeyed_by(items)
 }
 
-// A custom rule may make a ready-made one, so the claims of making one mustn't lead to what a
-// custom rule answers, or they'd be defined in terms of themselves. They use these two terms, and
-// lemmas in proofs/rule.stet turn those into `is_matroid` and `permits`.
+// These two stand in for `is_matroid` and `permits` in the claims of making a rule, so the second
+// mustn't be merged with `permits`. See "Keeping programs releasable" above.
 pub spec fn Rule.is_ready_made_for(self, item_count: Int) -> Bool {
   not @is_custom() and @is_for(item_count)
 }

@@ -140,8 +140,7 @@ fn main() {
 }
 END
 
-# The package's claims are about what a custom rule answers, so they can turn into a recursion when
-# that rule calls the package. Add each new public call here.
+# Add each new public call here. See "Keeping programs releasable" in rule.stet.
 cat > "$work/every_call.stet" <<'END'
 import my/matroid { Rule }
 
