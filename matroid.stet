@@ -58,7 +58,12 @@ pub fn heaviest(weights: [Int], first: Rule, second: Rule) -> Solution
   requirements.check_item_counts(weights.size, first, second)
   solution = heaviest_search.propose(weights, first, second)
   heaviest_checker.check(weights, first, second, solution) catch flaw {
-    blame_a_custom_rule(first, second, flaw, proof_only(weights.size))
+    if first.is_custom() or second.is_custom() { fail NotAMatroid {} }
+
+    // Before you move these steps, see "Keeping programs releasable" in rule.stet.
+    proof first.ready_made_is_matroid(weights.size)
+    proof second.ready_made_is_matroid(weights.size)
+    panic("the search's own solution was refused: {flaw}")
   }
 
   solution
@@ -116,7 +121,12 @@ pub fn fullest(weights: [Int], first: Rule, second: Rule, required: [Int]) -> Fi
   requirements.check(weights.size, first, second, required)
   answer = fullest_search.propose(weights, first, second, required)
   fullest_checker.check(weights, first, second, required, answer) catch flaw {
-    blame_a_custom_rule(first, second, flaw, proof_only(weights.size))
+    if first.is_custom() or second.is_custom() { fail NotAMatroid {} }
+
+    // Before you move these steps, see "Keeping programs releasable" in rule.stet.
+    proof first.ready_made_is_matroid(weights.size)
+    proof second.ready_made_is_matroid(weights.size)
+    panic("the search's own filling was refused: {flaw}")
   }
 
   answer
@@ -146,15 +156,4 @@ pub fn check_fullest(weights: [Int], first: Rule, second: Rule, required: [Int],
 
   requirements.check(weights.size, first, second, required)
   fullest_checker.check(weights, first, second, required, answer)
-}
-
-// A checker has refused a search's own answer, which can't happen with two matroids.
-fn blame_a_custom_rule(first: Rule, second: Rule, flaw: Flaw, n: ProofOnly<Size>)
-    fails NotAMatroid {
-  if first.is_custom() or second.is_custom() { fail NotAMatroid {} }
-
-  // These steps can't come before the search. See "Keeping programs releasable" in rule.stet.
-  proof first.ready_made_is_matroid(n)
-  proof second.ready_made_is_matroid(n)
-  panic("the search's own answer was refused: {flaw}")
 }

@@ -16,8 +16,9 @@
 // 2. A program with any claim proves every `proved require` again, along with the claims and steps
 //    that it rests on. So none of those says what a rule allows. That goes in the condition of a
 //    claim instead, which is often named `is_promised`. It's also why `requirements.check` has a
-//    claim about sets alone, and why the steps that say a rule is a matroid come after the search,
-//    in `blame_a_custom_rule`.
+//    claim about sets alone, and why `heaviest` and `fullest` only say that a rule is a matroid
+//    after the search. Each has its own steps for that, since with a helper that they share, the
+//    program in slow/release.sh isn't released.
 // 3. The claims of making a ready-made rule use `is_ready_made_for` and `ready_made_permits`, which
 //    leave custom rules out. Lemmas in proofs/rule.stet turn those into `is_matroid` and `permits`
 //    for a caller, and proved.stet, which no program reaches, claims the result.
