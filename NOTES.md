@@ -13,5 +13,9 @@
 ## Other rules
 - The same call always returns the same set. Which of several tied sets that is may change if the items or the rules are reordered.
 - If an answer has several flaws, a checker names the first that it finds. `check` finishes with the first rule before it tries the second, while `check_fullest` asks whether both allow the set before it asks whether the set is best.
+- `check_fullest` accepts any bottleneck that adds up, in any order. Its flaws tell apart a missing required item, a wrong split, a bottleneck that doesn't add up, and one with an item that's unknown, repeated or required.
+- For matroids, the bottleneck is the same whatever the weights. It can have both chosen and unchosen items, but never a required one.
+- `WrongItemCount` comes before any other failure. A `BadRequirement` names the first required entry that's unknown or repeated, or else the first rule that the required items break.
+- Under nested quotas, an item can have any number of groups, in any order, and an empty list counts against nothing. A `CrossingGroups` names two that cross as `groups[item][first]` and `groups[item][second]`.
 - An empty list of required items is never refused. If a custom rule refuses even the empty set, the fault is that it isn't a matroid.
 - A ready-made rule's `allows` goes through the items in order. So it counts a repeated item twice, and if it refuses a set before it comes to an unknown item, it answers and doesn't stop.
