@@ -32,6 +32,7 @@ pub fn Numbering.number_each(edit self, listed: [Name]) -> List<Size> {
 
   var numbers = List<Size>()
   for done, name in listed {
+    // Importers prove this again for their own type of name, so it isn't left for them to find.
     invariant @extends(old self) and are_numbers_of(listed[..done], numbers, @names())
 
     numbers.push(@number(name))
